@@ -1,0 +1,104 @@
+// A mock page's tree. It's kept as a list in document order, like the lines of indented HTML, so
+// an element's index is its place in the document.
+import ./part { Part }
+import ./style { Effect, Position, Style, ZIndex }
+
+pub data Node { depth: u8, part: Part, style: Style = Style {} }
+
+pub type Change =
+  | set_position(part: Part, position: Position)
+  | set_z_index(part: Part, z_index: ZIndex?)
+  | set_effect(part: Part, effect: Effect, is_on: Bool)
+  | move(part: Part, parent: Part, before: Part?)
+
+// The element that's changed.
+pub fn Change.part(self) -> Part {
+  match self {
+    :set_position(part, _) | :set_z_index(part, _) | :set_effect(part, _, _) | :move(part, _, _) =>
+      part
+  }
+}
+
+pub type Document { pub readonly nodes: List<Node> }
+  claim is_tree(@nodes)
+
+// There's one root, which is the unstyled body. No line skips a level, and no element comes twice.
+fn is_tree(nodes: [Node]) -> Bool {
+  nodes.size > 0
+    and nodes[0] == Node { depth: 0, part: :body }
+    and (every at in 1..nodes.size { 1 <= nodes[at].depth <= Int(nodes[at - 1].depth) + 1 })
+    and every later in 0..nodes.size {
+      every earlier in 0..later { nodes[earlier].part != nodes[later].part }
+    }
+}
+
+pub fn Document.of(take nodes: List<Node>) -> Document? {
+  if is_tree(nodes) { Document { nodes } } else { none }
+}
+
+pub fn Document.parts(self) -> List<Part> { @nodes.map(node => node.part) }
+
+pub fn Document.find(self, part: Part) -> Size? { @nodes.find_where(node => node.part == part) }
+
+pub fn Document.style_of(self, part: Part) -> Style? { @nodes[try @find(part)].style }
+
+pub fn Document.parent(self, at: Size) -> Size {
+  require 0 < at < @nodes.size
+  claim result < at
+
+  @nodes[..at].find_last_where(node => node.depth < @nodes[at].depth)
+    else panic("the body holds every element")
+}
+
+// Whether the element at `at` is `ancestor`, or anywhere inside it.
+pub fn Document.is_within(self, at: Size, ancestor: Size) -> Bool {
+  require at < @nodes.size
+  decreases at
+  claim if result { ancestor <= at }
+
+  at == ancestor or (at > 0 and @is_within(@parent(at), ancestor))
+}
+
+// The document with one change made. It's none if the change names an element that isn't there,
+// changes the body, or would put an element inside itself.
+pub fn Document.after(self, change: Change) -> Document? {
+  at = try @find(change.part())
+  if at == 0 { return none }
+
+  var nodes = copy @nodes
+  match change {
+    :set_position(_, position) => nodes[at].style.position = position
+    :set_z_index(_, z_index) => nodes[at].style.z_index = z_index
+    :set_effect(_, effect, is_on) => nodes[at].style.set_effect(effect, is_on)
+    :move(_, parent, before) => nodes = try @moved(at, try @find(parent), before)
+  }
+
+  Document.of(nodes)
+}
+
+// The index after an element's last descendant.
+fn Document.end_of(self, at: Size) -> Size {
+  var end = at + 1
+  while end < @nodes.size and @nodes[end].depth > @nodes[at].depth { end += 1 }
+  end
+}
+
+// The element goes into `parent` with all that it holds, just ahead of `before` or else last.
+fn Document.moved(self, start: Size, parent: Size, before: Part?) -> List<Node>? {
+  end = @end_of(start)
+  if start <= parent < end { return none }
+
+  var gap = @end_of(parent)
+  if before is some(sibling) {
+    gap = try @find(sibling)
+    if gap == 0 or @parent(gap) != parent { return none }
+  }
+
+  shift = Int(@nodes[parent].depth) + 1 - @nodes[start].depth
+  branch = @nodes[start..end].map(node => Node { ..node, depth: u8(node.depth + shift) })
+  if gap <= start {
+    @nodes[..gap] + branch + @nodes[gap..start] + @nodes[end..]
+  } else {
+    @nodes[..start] + @nodes[end..gap] + branch + @nodes[gap..]
+  }
+}

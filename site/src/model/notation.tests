@@ -1,0 +1,23 @@
+import ./samples { sample }
+
+test "a document reads back as it was written" (seed: u32) {
+  expect read(write(sample(seed))) == sample(seed)
+}
+
+test "text that isn't a tree of known elements is refused" {
+  expect read("0.body 1.menu.fixed.z-4.opacity") is not none
+  for text in [
+    "",
+    "1.menu",
+    "0.body.z1",
+    "0.body 2.menu",
+    "0.body 0.menu",
+    "0.body 1.menu 1.menu",
+    "0.body 1.footer",
+    "0.body 1.menu.z",
+    "0.body 1.menu.z2147483648",
+    "0.body 1",
+  ] {
+    expect read(text) is none
+  }
+}

@@ -1,0 +1,38 @@
+// The elements that a mock page can have. Each keeps its box wherever it's moved in the tree, so
+// that only the stacking changes.
+
+pub data Area { left: Int, top: Int, width: Int, height: Int }
+
+pub table Part | left: u16 | top: u16 | width: u16 | height: u16 {
+  body         | 0         | 0        | 480        | 340
+  header       | 0         | 0        | 480        | 48
+  nav          | 176       | 9        | 292        | 30
+  menu         | 244       | 42       | 132        | 172
+  main         | 12        | 60       | 456        | 268
+  banner       | 24        | 76       | 432        | 92
+  sticker      | 338       | 86       | 72         | 72
+  card         | 36        | 200      | 180        | 116
+  glow         | 166       | 178      | 104        | 104
+  tooltip      | 52        | 146      | 148        | 62
+  chat         | 322       | 184      | 146        | 144
+}
+
+pub fn Part.selector(self) -> Text {
+  if self == :body { "body" } else { ".{@name}" }
+}
+
+pub fn Part.area(self) -> Area {
+  Area { left: @left, top: @top, width: @width, height: @height }
+}
+
+pub fn Part.overlap(self, other: Part) -> Area? {
+  left: Int = max(@left, other.left)
+  top: Int = max(@top, other.top)
+  right = min(Int(@left) + @width, Int(other.left) + other.width)
+  bottom = min(Int(@top) + @height, Int(other.top) + other.height)
+  if right <= left or bottom <= top { return none }
+  Area { left, top, width: right - left, height: bottom - top }
+}
+
+expect Part.menu.overlap(:banner) == Area { left: 244, top: 76, width: 132, height: 92 }
+expect Part.menu.overlap(:card) is none
