@@ -45,6 +45,7 @@ pub fn Document.style_of(self, part: Part) -> Style? { @nodes[try @find(part)].s
 pub fn Document.parent(self, at: Size) -> Size {
   require 0 < at < @nodes.size
   claim result < at
+  claim never panics
 
   @nodes[..at].find_last_where(node => node.depth < @nodes[at].depth)
     else panic("the body holds every element")

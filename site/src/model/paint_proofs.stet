@@ -1,0 +1,124 @@
+// What's always true of the paint order. None of this runs.
+import ./document { Document }
+import ./paint { host, is_sealed, is_under, level, nearest_host, order }
+
+// Nothing from outside a sealed group lands between two of its members.
+pub proof fn groups_stay_together(
+  document: Document,
+  group: Size,
+  low: Size,
+  middle: Size,
+  high: Size,
+) {
+  require group < document.nodes.size, is_sealed(document, group)
+  require low < middle < high < document.nodes.size
+
+  spec stack = order(document)
+  claim if document.is_within(stack[low], group) and document.is_within(stack[high], group) {
+    document.is_within(stack[middle], group)
+  }
+
+  if not document.is_within(stack[middle], group)
+      and document.is_within(stack[low], group)
+      and document.is_within(stack[high], group) {
+    outsiders_meet_the_group(document, group, stack[low], stack[middle])
+    outsiders_meet_the_group(document, group, stack[high], stack[middle])
+    one_is_under(document, stack[middle], stack[high])
+  }
+}
+
+// Of two elements with one host, the higher level is on top, and a tie goes to the later one.
+pub proof fn ties_follow_document_order(document: Document, low: Size, high: Size) {
+  require low < high < document.nodes.size
+
+  spec (a, b) = (order(document)[low], order(document)[high])
+  claim if a > 0 and b > 0 and host(document, a) == host(document, b) {
+    level(document, a).rank() <= level(document, b).rank()
+      and if level(document, a) == level(document, b) { a < b }
+  }
+}
+
+// The same without the idea of a host: siblings that are styled alike never trade places.
+pub proof fn like_siblings_keep_their_order(document: Document, low: Size, high: Size) {
+  require low < high < document.nodes.size
+
+  spec (a, b) = (order(document)[low], order(document)[high])
+  claim if a > 0
+      and b > 0
+      and document.parent(a) == document.parent(b)
+      and document.nodes[a].style == document.nodes[b].style {
+    a < b
+  }
+}
+
+// The essay's point: against an outsider, a member does exactly as well as its group does.
+pub proof fn outsiders_meet_the_group(
+  document: Document,
+  group: Size,
+  member: Size,
+  outsider: Size,
+) {
+  require group < document.nodes.size, member < document.nodes.size, outsider < document.nodes.size
+  require is_sealed(document, group)
+  require document.is_within(member, group), not document.is_within(outsider, group)
+  decreases member + outsider
+  claim is_under(document, member, outsider) == is_under(document, group, outsider)
+
+  if member != group and outsider > 0 {
+    hosts_stay_inside(document, group, member)
+    hosts_stay_inside(document, group, outsider)
+    if host(document, member) < host(document, outsider) {
+      outsiders_meet_the_group(document, group, member, host(document, outsider))
+    } else {
+      outsiders_meet_the_group(document, group, host(document, member), outsider)
+    }
+  }
+}
+
+proof fn hosts_stay_inside(document: Document, group: Size, at: Size) {
+  require group < document.nodes.size, is_sealed(document, group), 0 < at < document.nodes.size
+  claim document.is_within(at, group)
+    == (at == group or document.is_within(host(document, at), group))
+
+  search_stays_inside(document, group, document.parent(at), level(document, at) is :in_flow)
+}
+
+proof fn search_stays_inside(document: Document, group: Size, at: Size, is_in_flow: Bool) {
+  require group < document.nodes.size, is_sealed(document, group), at < document.nodes.size
+  decreases at
+  claim document.is_within(at, group)
+    == document.is_within(nearest_host(document, at, is_in_flow), group)
+
+  if at > 0 {
+    search_stays_inside(document, group, document.parent(at), is_in_flow)
+  }
+}
+
+// Of two different elements, exactly one is under the other.
+pub proof fn one_is_under(document: Document, a: Size, b: Size) {
+  require a < document.nodes.size, b < document.nodes.size
+  decreases a + b
+  claim is_under(document, a, b) == (a != b and not is_under(document, b, a))
+
+  if a > 0 and b > 0 {
+    one_is_under(document, host(document, a), b)
+    one_is_under(document, a, host(document, b))
+  }
+}
+
+pub proof fn under_is_transitive(document: Document, a: Size, b: Size, c: Size) {
+  require a < document.nodes.size, b < document.nodes.size, c < document.nodes.size
+  decreases a + b + c
+  claim if is_under(document, a, b) and is_under(document, b, c) { is_under(document, a, c) }
+
+  if a > 0 and b > 0 and c > 0 {
+    under_is_transitive(document, host(document, a), b, c)
+    under_is_transitive(document, a, host(document, b), c)
+    under_is_transitive(document, a, b, host(document, c))
+    under_is_transitive(document, host(document, a), host(document, b), c)
+    under_is_transitive(document, host(document, a), b, host(document, c))
+    under_is_transitive(document, a, host(document, b), host(document, c))
+    one_is_under(document, a, host(document, b))
+    one_is_under(document, c, host(document, b))
+  }
+}
