@@ -4,6 +4,7 @@
 // painted first, and then its guests by level and document order, each followed by its own guests.
 import ./document { Document }
 import ./paint_proofs
+import ./part { Part }
 import ./style { Level }
 
 // The elements' indexes, from the bottom of the stack to the top.
@@ -92,4 +93,11 @@ pub fn is_under(document: Document, a: Size, b: Size) -> Bool {
   } else {
     is_under(document, host_a, b)
   }
+}
+
+// Whether `upper` comes after `lower` in the paint order. It's false if either isn't there.
+pub fn covers(document: Document, upper: Part, lower: Part) -> Bool {
+  high = document.find(upper) else return false
+  low = document.find(lower) else return false
+  is_under(document, low, high)
 }

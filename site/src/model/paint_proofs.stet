@@ -122,3 +122,29 @@ pub proof fn under_is_transitive(document: Document, a: Size, b: Size, c: Size) 
     one_is_under(document, c, host(document, b))
   }
 }
+
+// Whatever holds an element's host holds the element too.
+pub proof fn hosts_are_ancestors(document: Document, at: Size) {
+  require 0 < at < document.nodes.size
+  claim every ancestor: Size {
+    if document.is_within(host(document, at), ancestor) { document.is_within(at, ancestor) }
+  }
+
+  prove every ancestor: Size {
+    if document.is_within(host(document, at), ancestor) { document.is_within(at, ancestor) }
+  } by {
+    search_only_climbs(document, document.parent(at), level(document, at) is :in_flow, ancestor)
+  }
+}
+
+proof fn search_only_climbs(document: Document, at: Size, is_in_flow: Bool, ancestor: Size) {
+  require at < document.nodes.size
+  decreases at
+  claim if document.is_within(nearest_host(document, at, is_in_flow), ancestor) {
+    document.is_within(at, ancestor)
+  }
+
+  if at > 0 {
+    search_only_climbs(document, document.parent(at), is_in_flow, ancestor)
+  }
+}

@@ -1,0 +1,94 @@
+// Which of two elements is on top, and which of their ancestors settled it.
+import ./document { Document }
+import ./paint { goes_first, host, is_under, level }
+import ./paint_proofs
+import ./part { Part }
+
+// `hosted` means that the upper element is painted with the lower one, and so after it.
+pub type Reason = higher_level | later_in_document | hosted
+
+// These are indexes in the document. Each rival is its element, or the ancestor that stood for it,
+// and the two rivals met in `arena`.
+pub data Verdict {
+  upper: Size,
+  lower: Size,
+  upper_rival: Size,
+  lower_rival: Size,
+  arena: Size,
+  reason: Reason,
+}
+
+// It's none unless they're two different elements of the document.
+pub fn between(document: Document, a: Part, b: Part) -> Verdict? {
+  claim (result is none) == (a == b or document.find(a) is none or document.find(b) is none)
+  claim if result is some(verdict) {
+    pair = (document.nodes[verdict.upper].part, document.nodes[verdict.lower].part)
+    (pair == (a, b) or pair == (b, a)) and is_sound(document, verdict)
+  }
+
+  (first, second) = (try document.find(a), try document.find(b))
+  if first == second { return none }
+
+  proof paint_proofs.one_is_under(document, first, second)
+  (lower, upper) = if is_under(document, first, second) { (first, second) } else { (second, first) }
+  (lower_rival, upper_rival) = rivals(document, lower, upper)
+  arena = host(document, upper_rival)
+  reason: Reason = if arena == lower {
+    :hosted
+  } else if level(document, lower_rival) == level(document, upper_rival) {
+    :later_in_document
+  } else {
+    :higher_level
+  }
+
+  Verdict { upper, lower, upper_rival, lower_rival, arena, reason }
+}
+
+// The verdict agrees with the paint order, it names real ancestors, and its reason is true of them.
+spec fn is_sound(document: Document, verdict: Verdict) -> Bool {
+  Verdict { upper, lower, upper_rival, lower_rival, arena, reason } = verdict
+  upper < document.nodes.size
+    and lower < document.nodes.size
+    and is_under(document, lower, upper)
+    and document.is_within(upper, upper_rival)
+    and document.is_within(lower, lower_rival)
+    and upper_rival > 0
+    and host(document, upper_rival) == arena
+    and (reason == :hosted or (lower_rival > 0 and host(document, lower_rival) == arena))
+    and match reason {
+      :higher_level => level(document, lower_rival).rank() < level(document, upper_rival).rank()
+      :later_in_document =>
+        level(document, lower_rival) == level(document, upper_rival) and lower_rival < upper_rival
+      :hosted => arena == lower
+    }
+}
+
+// Climbs from both elements until they share a host, or the lower one is the other's host.
+fn rivals(document: Document, lower: Size, upper: Size) -> (Size, Size) {
+  proved require lower < document.nodes.size
+    and upper < document.nodes.size
+    and is_under(document, lower, upper)
+  decreases lower + upper
+  claim document.is_within(lower, result.0) and document.is_within(upper, result.1)
+  claim result.1 > 0 and host(document, result.1) <= host(document, upper)
+  claim (result.0 == lower and host(document, result.1) == lower)
+    or (result.0 > 0
+      and host(document, result.0) == host(document, result.1)
+      and goes_first(document, result.0, result.1))
+
+  upper_host = host(document, upper)
+  if upper_host == lower { return (lower, upper) }
+  if lower == 0 or host(document, lower) < upper_host {
+    proof paint_proofs.hosts_are_ancestors(document, upper)
+    return rivals(document, lower, upper_host)
+  }
+
+  if host(document, lower) == upper_host { return (lower, upper) }
+  proof paint_proofs.hosts_are_ancestors(document, lower)
+  rivals(document, host(document, lower), upper)
+}
+
+// The hosts that an element is painted with, from the body down to the element itself.
+pub fn trail(document: Document, at: Size) -> List<Size> {
+  if at == 0 { [0] } else { trail(document, host(document, at)) + [at] }
+}
