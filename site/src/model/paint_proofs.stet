@@ -1,6 +1,6 @@
 // What's always true of the paint order. None of this runs.
 import ./document { Document }
-import ./paint { host, is_sealed, is_under, level, nearest_host, order }
+import ./paint { covers, host, is_sealed, is_under, level, nearest_host, order }
 
 // Nothing from outside a sealed group lands between two of its members.
 pub proof fn groups_stay_together(
@@ -147,4 +147,14 @@ proof fn search_only_climbs(document: Document, at: Size, is_in_flow: Bool, ance
   if at > 0 {
     search_only_climbs(document, document.parent(at), is_in_flow, ancestor)
   }
+}
+
+// The verdicts and the fixes go by `covers`, which says just what the paint order says.
+pub proof fn covering_is_coming_later(document: Document, a: Size, b: Size) {
+  require a < document.nodes.size, b < document.nodes.size
+
+  spec stack = order(document)
+  claim covers(document, document.nodes[stack[a]].part, document.nodes[stack[b]].part) == (a > b)
+
+  one_is_under(document, stack[a], stack[b])
 }
