@@ -11,9 +11,11 @@
   --paper: light-dark(#faf6ee, #15141c);
   --night: #1a1936;
   --seal: #ffc857;
+
+  background: var(--paper);
 }
 
-body { background: var(--paper) }
+h1, h2, h3, p, ol, ul, figure { margin: 0 }
 code { font-family: var(--font-code) }
 
 /* An element has one color, in the picture and wherever it's named. */

@@ -15,6 +15,7 @@ const attempts: List<Attempt> = [
 ]
 
 var attempt = 0
+var tilt = 0
 
 live z_index = attempts[@attempt].z_index
 live is_at_limit = @attempt == attempts.size - 1
@@ -22,6 +23,18 @@ live is_at_limit = @attempt == attempts.size - 1
 live document = notation.literal(
   "0.body 1.header.relative.opacity 2.nav 3.menu.absolute.z{@z_index} 1.main 2.banner.relative.z1 2.card"
 )
+
+live is_tilted = @tilt >= 50
+
+live hint = if @is_tilted {
+  "The menu is sealed in a case with its header. Its number only ranks it inside that case, and the banner lies on the lid."
+} else if @is_at_limit {
+  "That’s the largest number that a browser can hold. Try looking from the side."
+} else if @attempt > 0 {
+  "Nothing moved. Bigger, perhaps?"
+} else {
+  "The green menu should be in front."
+}
 
 pub view Opening() {
   <header class="opening">
@@ -42,8 +55,12 @@ pub view Opening() {
         <button class="primary" disabled={@is_at_limit} on.click={@attempt += 1}>
           "Raise the number"
         </button>
+        <button on.click={@tilt = if @is_tilted { 0 } else { 100 }}>
+          if @is_tilted { "Lay it flat" } else { "Tilt the page" }
+        </button>
       </div>
+      <p class="hint" role="status">{@hint}</p>
     </div>
-    <Stage document={@document}/>
+    <Stage document={@document} tilt={edit @tilt}/>
   </header>
 }

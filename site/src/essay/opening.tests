@@ -1,4 +1,4 @@
-import test_tabs { css, open_tab }
+import test_tabs { BrowserTab, css, open_tab, wait }
 
 with test_tabs
 
@@ -11,4 +11,36 @@ test "the menu stays under the banner, up to the largest number there is" {
   }
 
   expect tab.is_disabled("Raise the number")
+}
+
+fn middle_of(tab: BrowserTab, part: Str) -> F64 {
+  box = tab.bounding_box(css(".opening .layer[data-part={part}] .sheet"))
+  box.y + box.height / 2.0
+}
+
+test "tilting shows the menu sealed in with the header, under the banner" {
+  tab = open_tab("/")
+  tab.click("Raise the number")
+  tab.click("Tilt the page")
+  wait(2s)
+  expect tab.texts(css(".opening .label"))
+    == ["body", ".main flow", ".card flow", ".header auto", ".nav flow", ".menu 99", ".banner 1"]
+  expect tab.count(css(".opening [data-group]")) == 1
+  expect tab.count(css(".opening .layer[data-part=menu] [data-group=header]")) == 1
+  expect middle_of(tab, "banner") < middle_of(tab, "menu") - 20.0
+
+  tab.click("Lay it flat")
+  wait(2s)
+  expect middle_of(tab, "banner") == middle_of(tab, "menu")
+}
+
+test "dragging the picture tilts it, until the pointer is let go" {
+  tab = open_tab("/")
+  picture = css(".opening .stage > svg")
+  tab.point_at(picture, 100.0, 300.0)
+  tab.pointer_down()
+  tab.point_at(picture, 600.0, 300.0)
+  tab.pointer_up()
+  tab.point_at(picture, 50.0, 300.0)
+  expect tab.value(css(".opening .tilt input")) == "100"
 }

@@ -3,6 +3,14 @@
 
 pub data Area { left: Int, top: Int, width: Int, height: Int }
 
+// The smallest area that holds both.
+pub fn Area.joined(self, other: Area) -> Area {
+  (left, top) = (min(@left, other.left), min(@top, other.top))
+  right = max(@left + @width, other.left + other.width)
+  bottom = max(@top + @height, other.top + other.height)
+  Area { left, top, width: right - left, height: bottom - top }
+}
+
 pub table Part | left: u16 | top: u16 | width: u16 | height: u16 {
   body         | 0         | 0        | 480        | 340
   header       | 0         | 0        | 480        | 48

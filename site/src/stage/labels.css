@@ -1,0 +1,15 @@
+/* They fade in during the second half of the tilt, once the page has made room. */
+.labels { opacity: calc(var(--tilt) * 2.5 - 1.5) }
+
+line { stroke: var(--part); stroke-opacity: 0.5 }
+circle { fill: var(--part) }
+.bracket { fill: none; stroke: var(--seal); stroke-width: 2 }
+
+text { font: 14px var(--font-code); fill: white; dominant-baseline: central }
+tspan { fill: #a9a7cf }
+.long { font-size: 0.78em }
+.sealed { fill: var(--seal) }
+
+@container (max-width: 28rem) {
+  text { font: 19px var(--font-sans) }
+}

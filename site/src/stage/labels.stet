@@ -1,0 +1,35 @@
+// The names beside a tilted page. Each is level with its layer, and a bracket joins a group's.
+import ./pose { Pose }
+import ./stack { Stack }
+import ../model/part { Part }
+
+const gutter = 462.0
+const indent = 7.0
+
+pub view Labels(stack: Stack, pose: Pose) {
+  <g class="labels">
+    for group in stack.groups {
+      x = gutter + indent * F64(group.nesting - 1)
+      (top, bottom) = (level_of(group.top, pose) - 8.0, level_of(group.root, pose) + 8.0)
+      <path class="bracket" d="M{x + 5.0} {top}h-5V{bottom}h5"/>
+    }
+    for layer in stack.layers {
+      corner = pose.camera().corners(Part.body.area(), pose.height(layer.part))[2]
+      x = gutter + indent * F64(layer.nesting) + 7.0
+      <g class="label part-{layer.part.name}">
+        <line x1={min(corner.x, x)} y1={corner.y} x2={x} y2={corner.y}/>
+        <circle cx={x} cy={corner.y} r="4.5"/>
+        <text x={x + 9.0} y={corner.y}>
+          "{layer.part.selector()} "
+          <tspan class.sealed={layer.style.is_sealed()} class.long={layer.note().size > 6}>
+            {layer.note()}
+          </tspan>
+        </text>
+      </g>
+    }
+  </g>
+}
+
+fn level_of(part: Part, pose: Pose) -> F64 {
+  pose.camera().corners(Part.body.area(), pose.height(part))[2].y
+}

@@ -1,0 +1,83 @@
+// The paint order, laid out as floating layers and the sealed groups round them.
+import ../model/document { Document }
+import ../model/paint
+import ../model/part { Area, Part }
+import ../model/style { Style }
+
+const max_reach = 290.0
+const max_step = 46.0
+
+// Each wall between two layers parts them by this many more steps, so a group reads as one thing.
+const wall_steps = 0.7
+
+// `nesting` counts the groups that the layer is in, and that includes its own.
+pub data Layer { key part: Part, style: Style, height: F64, nesting: Size }
+
+// A sealed element that has something inside it. `top` is its highest member.
+pub data Group { key root: Part, top: Part, area: Area, nesting: Size }
+
+// The layers go from the bottom up, and so do the groups, by their roots.
+pub data Stack { layers: List<Layer>, groups: List<Group> }
+
+pub fn of(document: Document) -> Stack {
+  order = paint.order(document)
+  roots = order.filter(at => is_group(document, at))
+  var stack = Stack { layers: [], groups: [] }, steps = 0.0
+  for place, at in order {
+    if place > 0 {
+      walls = roots.count(
+        root => document.is_within(at, root) != document.is_within(order[place - 1], root)
+      )
+      steps += 1.0 + wall_steps * F64(walls)
+    }
+
+    node = document.nodes[at]
+    nesting = roots.count(root => document.is_within(at, root))
+    stack.layers.push(Layer { part: node.part, style: node.style, height: steps, nesting })
+    if roots.has(at) {
+      members = order
+        .filter(other => document.is_within(other, at))
+        .map(other => document.nodes[other].part)
+      stack.groups.push(Group {
+        root: node.part,
+        top: members[members.size - 1],
+        area: area_round(members),
+        nesting,
+      })
+    }
+  }
+
+  step = min(max_step, max_reach / max(steps, 1.0))
+  for edit layer in stack.layers { layer.height *= step }
+  stack
+}
+
+fn is_group(document: Document, at: Size) -> Bool {
+  has_children = document.nodes.get(at + 1) is some(next) and next.depth > document.nodes[at].depth
+  has_children and document.nodes[at].style.is_sealed()
+}
+
+fn area_round(members: [Part]) -> Area {
+  margin = 6
+  var area = members[0].area()
+  for member in members { area = area.joined(member.area()) }
+  Area {
+    left: area.left - margin,
+    top: area.top - margin,
+    width: area.width + 2 * margin,
+    height: area.height + 2 * margin,
+  }
+}
+
+// What a layer's label says after its name.
+pub fn Layer.note(self) -> Text {
+  if @part == :body { return "" }
+  match @style.level() {
+    :in_flow => "flow"
+    :numbered(z_index) => if @style.z_index is none or @style.ignores_z_index() {
+      "auto"
+    } else {
+      "{z_index}"
+    }
+  }
+}
