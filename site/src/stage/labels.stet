@@ -21,8 +21,8 @@ pub view Labels(stack: Stack, pose: Pose) {
         <circle cx={x} cy={corner.y} r="4.5"/>
         <text x={x + 9.0} y={corner.y}>
           "{layer.part.selector()} "
-          <tspan class.sealed={layer.style.is_sealed()} class.long={layer.note().size > 6}>
-            {layer.note()}
+          <tspan class.sealed={layer.is_sealed} class.long={layer.level.size > 6}>
+            {layer.level}
           </tspan>
         </text>
       </g>

@@ -2,7 +2,7 @@
 import ../model/document { Document }
 import ../model/paint
 import ../model/part { Area, Part }
-import ../model/style { Style }
+import ../words/explain
 
 const max_reach = 290.0
 const max_step = 46.0
@@ -11,7 +11,7 @@ const max_step = 46.0
 const wall_steps = 0.7
 
 // `nesting` counts the groups that the layer is in, and that includes its own.
-pub data Layer { key part: Part, style: Style, height: F64, nesting: Size }
+pub data Layer { key part: Part, level: Text, is_sealed: Bool, height: F64, nesting: Size }
 
 // A sealed element that has something inside it. `top` is its highest member.
 pub data Group { key root: Part, top: Part, area: Area, nesting: Size }
@@ -33,7 +33,14 @@ pub fn of(document: Document) -> Stack {
 
     node = document.nodes[at]
     nesting = roots.count(root => document.is_within(at, root))
-    stack.layers.push(Layer { part: node.part, style: node.style, height: steps, nesting })
+    stack.layers.push(Layer {
+      part: node.part,
+      level: explain.level(node),
+      is_sealed: node.style.is_sealed(),
+      height: steps,
+      nesting,
+    })
+
     if roots.has(at) {
       members = order
         .filter(other => document.is_within(other, at))
@@ -66,18 +73,5 @@ fn area_round(members: [Part]) -> Area {
     top: area.top - margin,
     width: area.width + 2 * margin,
     height: area.height + 2 * margin,
-  }
-}
-
-// What a layer's label says after its name.
-pub fn Layer.note(self) -> Text {
-  if @part == :body { return "" }
-  match @style.level() {
-    :in_flow => "flow"
-    :numbered(z_index) => if @style.z_index is none or @style.ignores_z_index() {
-      "auto"
-    } else {
-      "{z_index}"
-    }
   }
 }
