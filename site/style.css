@@ -30,3 +30,20 @@ code { font-family: var(--font-code) }
 .part-glow { --part: #ff9a3d }
 .part-tooltip { --part: #ecaaf7 }
 .part-chat { --part: #bfe35a }
+
+/* The dark frame of a picture, painted or not. */
+.stage {
+  container-type: inline-size;
+  border-radius: 18px;
+  background: radial-gradient(120% 100% at 35% 30%, #2b2960, var(--night) 70%);
+  color: #cfcdf0;
+  color-scheme: dark;
+}
+
+.chapter { padding: 2.5rem var(--gutter) }
+
+/* The essay's running text. */
+.column { display: grid; gap: 1rem; max-width: 42rem; margin-inline: auto }
+.column > p { font: 1.25rem/1.55 var(--font-heading) }
+.column h2 { font: 700 2.2rem/1.15 var(--font-heading) }
+.numeral { margin-right: 0.2em; color: var(--primary-text) }

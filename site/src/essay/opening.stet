@@ -61,6 +61,6 @@ pub view Opening() {
       </div>
       <p class="hint" role="status">{@hint}</p>
     </div>
-    <Stage document={@document} tilt={edit @tilt}/>
+    <Stage document={@document} pair={(:menu, :banner)} tilt={edit @tilt}/>
   </header>
 }

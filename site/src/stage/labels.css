@@ -5,7 +5,9 @@ line { stroke: var(--part); stroke-opacity: 0.5 }
 circle { fill: var(--part) }
 .bracket { fill: none; stroke: var(--seal); stroke-width: 2 }
 
-text { font: 14px var(--font-code); fill: white; dominant-baseline: central }
+text { font: 14px var(--font-code); fill: #cfcdf0; dominant-baseline: central }
+.compared text { fill: white; font-weight: 700 }
+.compared circle { stroke: white; stroke-width: 2 }
 tspan { fill: #a9a7cf }
 .long { font-size: 0.78em }
 .sealed { fill: var(--seal) }

@@ -6,7 +6,7 @@ import ../model/part { Part }
 const gutter = 462.0
 const indent = 7.0
 
-pub view Labels(stack: Stack, pose: Pose) {
+pub view Labels(stack: Stack, pair: (Part, Part), pose: Pose) {
   <g class="labels">
     for group in stack.groups {
       x = gutter + indent * F64(group.nesting - 1)
@@ -16,7 +16,10 @@ pub view Labels(stack: Stack, pose: Pose) {
     for layer in stack.layers {
       corner = pose.camera().corners(Part.body.area(), pose.height(layer.part))[2]
       x = gutter + indent * F64(layer.nesting) + 7.0
-      <g class="label part-{layer.part.name}">
+      <g
+        class="label part-{layer.part.name}"
+        class.compared={layer.part == pair.0 or layer.part == pair.1}
+      >
         <line x1={min(corner.x, x)} y1={corner.y} x2={x} y2={corner.y}/>
         <circle cx={x} cy={corner.y} r="4.5"/>
         <text x={x + 9.0} y={corner.y}>

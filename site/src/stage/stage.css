@@ -1,11 +1,3 @@
-.stage {
-  container-type: inline-size;
-  border-radius: 18px;
-  background: radial-gradient(120% 100% at 35% 30%, #2b2960, var(--night) 70%);
-  color: #cfcdf0;
-  color-scheme: dark;
-}
-
 svg { display: block; width: 100%; cursor: grab; touch-action: pan-y; user-select: none }
 svg:active { cursor: grabbing }
 
@@ -23,6 +15,7 @@ svg:active { cursor: grabbing }
   gap: 0.75rem;
   align-items: center;
   justify-content: center;
+  height: 2.5rem;
   padding: 0 1rem 0.9rem;
   font-size: 0.85rem;
   color: inherit;

@@ -3,13 +3,14 @@ import ./art { Art }
 import ./camera { picture_height, picture_width }
 import ./glass
 import ./labels { Labels }
+import ./pin { Pin }
 import ./pose { Pose }
 import ./stack { Stack }
 import ../model/document { Document }
 import ../model/part { Part }
 
-// `tilt` is a percentage.
-pub view Stage(document: Document, edit tilt: Int) {
+// `pair` is the two elements that are being compared, and `tilt` is a percentage.
+pub view Stage(document: Document, pair: (Part, Part), edit tilt: Int) {
   live layout = stack.of(document)
   live goal = pose.at_rest(@layout, @tilt)
   var shown = @goal
@@ -43,7 +44,8 @@ pub view Stage(document: Document, edit tilt: Int) {
       on.pointercancel={@drag_start = none}
     >
       <Layers layout={@layout} shown={@shown}/>
-      <Labels stack={@layout} pose={@shown}/>
+      <Pin pair={pair} pose={@shown}/>
+      <Labels stack={@layout} pair={pair} pose={@shown}/>
     </svg>
     <label class="tilt">
       <span>"Flat"</span>

@@ -1,0 +1,48 @@
+// A mock page before it's painted. It's only outlines, so that it can't give an answer away.
+import ./camera { Camera, picture_height, picture_width }
+import ../model/document { Document }
+import ../model/part { Area, Part }
+
+pub view Blueprint(document: Document, pair: (Part, Part)) {
+  <div class="blueprint stage">
+    <svg
+      viewBox="0 0 {picture_width} {picture_height}"
+      role="img"
+      aria-label="An unpainted page, where {pair.0.name} and {pair.1.name} overlap"
+    >
+      <g transform={Camera { tilt: 0.0, reach: 0.0 }.transform(0.0)}>
+        for part in document.parts() { <Box area={part.area()} class="bystander"/> }
+        for part in [pair.0, pair.1] {
+          <Box area={part.area()} class="contender part-{part.name}"/>
+        }
+        if pair.0.overlap(pair.1) is some(area) {
+          <Box area={area} class="overlap"/>
+          <text class="mark" x={area.left + area.width / 2} y={area.top + area.height / 2}>
+            "?"
+          </text>
+        }
+        <Tag part={pair.0} other={pair.1}/>
+        <Tag part={pair.1} other={pair.0}/>
+      </g>
+    </svg>
+    <p>"It’s painted once you’ve made your prediction."</p>
+  </div>
+}
+
+view Box(area: Area, ...rect) {
+  <rect x={area.left} y={area.top} width={area.width} height={area.height} rx="6" .../>
+}
+
+// The name goes in the top left corner, unless the other element is there.
+view Tag(part: Part, other: Part) {
+  is_crowded =
+    part.overlap(other) is some(area) and area.left - part.left < 70 and area.top - part.top < 24
+
+  <text
+    class="tag part-{part.name}"
+    x={part.left + 7}
+    y={if is_crowded { part.top + part.height - 8 } else { part.top + 17 }}
+  >
+    {part.selector()}
+  </text>
+}
