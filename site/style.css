@@ -33,6 +33,8 @@ code { font-family: var(--font-code) }
 
 /* The dark frame of a picture, painted or not. */
 .stage {
+  display: grid;
+  align-content: center;
   container-type: inline-size;
   border-radius: 18px;
   background: radial-gradient(120% 100% at 35% 30%, #2b2960, var(--night) 70%);

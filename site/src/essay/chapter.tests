@@ -26,3 +26,71 @@ test "a wrong prediction is corrected and explained, and then the page tilts" {
   expect tab.value(css("#ties .tilt input")) == "100"
   expect tab.texts(css("#ties .label.compared")) == [".menu auto", ".banner auto"]
 }
+
+fn flip(tab: BrowserTab, chapter: Str, label: Str) {
+  tab.click(css("#{chapter} .switches label", text: label))
+}
+
+fn top(tab: BrowserTab, chapter: Str) -> Text { tab.texts(css("#{chapter} p.headline .name"))[0] }
+
+test "ties: a number or a later place wins, and equal numbers tie again" {
+  tab = open_tab("/")
+  predict(tab, "ties", ".banner")
+  flip(tab, "ties", ".menu z-index: 1")
+  expect top(tab, "ties") == ".menu"
+  flip(tab, "ties", ".banner z-index: 1")
+  expect top(tab, "ties") == ".banner"
+  flip(tab, "ties", ".header last in the HTML")
+  expect top(tab, "ties") == ".menu"
+  expect tab.texts(css("#ties p.mark")) == ["Right. You predicted .banner."]
+  flip(tab, "ties", ".header last in the HTML")
+  expect top(tab, "ties") == ".banner"
+}
+
+test "position: the banner's 999 wakes up, and 1000 beats it" {
+  tab = open_tab("/")
+  predict(tab, "position", ".menu")
+  expect top(tab, "position") == ".menu"
+  flip(tab, "position", ".banner position: relative")
+  expect top(tab, "position") == ".banner"
+  flip(tab, "position", ".menu z-index: 1000")
+  expect top(tab, "position") == ".menu"
+}
+
+test "seal: each switch seals the header, and the menu gets out when they're all off" {
+  tab = open_tab("/")
+  predict(tab, "seal", ".menu")
+  expect tab.texts(css("#seal .trail li"))
+    == ["body", ".banner 1", "body", ".header auto", ".menu 9999"]
+  expect tab.texts(css("#seal .unheard")) == [".menu 9999"]
+  flip(tab, "seal", ".header opacity: 0.99")
+
+  labels = tab.texts(css("#seal .switches label"))
+  expect labels.size == 5
+  for label in labels {
+    expect top(tab, "seal") == ".menu" and tab.count(css("#seal [data-group]")) == 0
+    flip(tab, "seal", label)
+    expect top(tab, "seal") == ".banner" and tab.count(css("#seal [data-group]")) == 1
+    expect tab.has_text(css("#seal .source"), label.replace(".header ", ""))
+    flip(tab, "seal", label)
+  }
+}
+
+test "versions: 3.1 beats 2.9999, until the banner lets its sticker go" {
+  tab = open_tab("/")
+  predict(tab, "versions", ".sticker")
+  expect tab.texts(css("#versions .rival")) == [".header 3", ".banner 2"]
+  flip(tab, "versions", ".banner z-index: 2")
+  expect tab.texts(css("#versions .rival")) == [".sticker 9999", ".header 3"]
+}
+
+test "negative: the glow falls to the floor of whichever group it's in" {
+  tab = open_tab("/")
+  predict(tab, "negative", ".card")
+  names = css("#negative .label")
+  expect tab.texts(names) == ["body", ".header flow", ".main flow", ".card auto", ".glow -1"]
+  flip(tab, "negative", ".card transform: scale(1)")
+  expect tab.texts(names) == ["body", ".glow -1", ".header flow", ".main flow", ".card auto"]
+  flip(tab, "negative", ".main isolation: isolate")
+  expect tab.texts(names) == ["body", ".header flow", ".main auto", ".glow -1", ".card auto"]
+}

@@ -11,7 +11,7 @@ figure {
 }
 
 .source { grid-area: source; overflow: hidden; border: 1px solid var(--border); border-radius: var(--radius) }
-.picture { grid-area: picture }
+.picture { grid-area: picture; display: grid }
 .controls { grid-area: controls; display: grid; gap: 0.75rem; align-content: start; outline: none }
 figcaption {
   grid-column: 1 / -1;

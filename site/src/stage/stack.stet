@@ -4,7 +4,7 @@ import ../model/paint
 import ../model/part { Area, Part }
 import ../words/explain
 
-const max_reach = 290.0
+const max_reach = 280.0
 const max_step = 46.0
 
 // Each wall between two layers parts them by this many more steps, so a group reads as one thing.
