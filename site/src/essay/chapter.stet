@@ -2,8 +2,9 @@
 import ./figure { Figure }
 import ./lessons { Lesson }
 import ./switches { Switches }
-import ../model/document { Change }
+import ../model/document { Change, Document }
 import ../model/part { Part }
+import ../ui/elements { Elements }
 import ../ui/prose { Prose }
 
 pub view Chapter(number: Int, lesson: Lesson) {
@@ -23,10 +24,29 @@ pub view Chapter(number: Int, lesson: Lesson) {
       guess={@guess}
       on.guess={@guess = value}
     >
-      <Switches switches={lesson.switches} document={@document} on.change={make(value)}/>
+      match lesson.controls {
+        :switches(switches) => <Switches
+          switches={switches}
+          document={@document}
+          on.change={make(value)}
+        />
+        :tree => <Mover document={@document} on.change={make(value)}/>
+      }
     </Figure>
     if @guess is not none {
       <div class="column moral"><p><Prose text={lesson.moral}/></p></div>
     }
   </section>
+}
+
+view Mover(document: Document, on.change: Change) {
+  var selected = Part.tooltip
+
+  <p><Prose text="Now drag `.tooltip` onto `body`, or press Alt, Shift and ← on it."/></p>
+  <Elements
+    document={document}
+    selected={@selected}
+    on.select={@selected = value}
+    on.change={on.change(value)}
+  />
 }

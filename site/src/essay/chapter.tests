@@ -94,3 +94,25 @@ test "negative: the glow falls to the floor of whichever group it's in" {
   flip(tab, "negative", ".main isolation: isolate")
   expect tab.texts(names) == ["body", ".header flow", ".main auto", ".glow -1", ".card auto"]
 }
+
+test "moving: dragging the tooltip to another parent frees it" {
+  tab = open_tab("/")
+  predict(tab, "moving", ".tooltip")
+  expect top(tab, "moving") == ".banner"
+  tab.drag(css("#moving .element[data-part=tooltip]"), css("#moving .element[data-part=body]"))
+  expect top(tab, "moving") == ".tooltip"
+  expect tab.texts(css("#moving .element .name"))
+    == ["body", ".header", ".main", ".banner", ".card", ".tooltip"]
+}
+
+test "moving: the keys do it too, and a parent can't be dropped in its own child" {
+  tab = open_tab("/")
+  predict(tab, "moving", ".tooltip")
+  before = tab.texts(css("#moving .source"))
+  tab.drag(css("#moving .element[data-part=main]"), css("#moving .element[data-part=card]"))
+  expect tab.texts(css("#moving .source")) == before
+
+  tab.click(css("#moving .element[data-part=tooltip]"))
+  tab.press("alt+shift+left")
+  expect top(tab, "moving") == ".tooltip"
+}
