@@ -1,3 +1,4 @@
+import ./bench/workbench { Workbench }
 import ./essay/chapter { Chapter }
 import ./essay/lessons
 import ./essay/opening { Opening }
@@ -6,5 +7,6 @@ view Page() {
   <main>
     <Opening/>
     for at, lesson in lessons.all { <Chapter number={at + 1} lesson={lesson}/> }
+    <Workbench/>
   </main>
 }

@@ -1,0 +1,48 @@
+// What's on the workbench. Only these functions change it.
+import extra/undo
+import ../model/document { Change, Document }
+import ../model/notation
+import ../model/part { Part }
+
+// `pair` is the two elements that are being compared.
+data Setup { document: Document, pair: (Part, Part) }
+
+const shop = Setup {
+  document: notation.literal(
+    "0.body 1.header.relative.backdrop_filter 2.nav 3.menu.absolute.z9999 1.main 2.banner.relative.z1 3.sticker.absolute.z5 2.glow.absolute 2.card.transform 3.tooltip.absolute.z100 1.chat.fixed.z50"
+  ),
+  pair: (:menu, :banner),
+}
+
+var setup = shop
+var history = undo.History<Setup>.new()
+
+// The element whose styles are showing.
+pub var selected = Part.header
+
+pub live document = @setup.document
+pub live pair = @setup.pair
+pub live can_undo = @history.can_undo()
+pub live can_redo = @history.can_redo()
+pub live is_untouched = @setup == shop
+
+pub fn select(part: Part) { @selected = part }
+
+// A change that `amends` the last one shares its step of Undo, as the digits of a number do.
+// Returns false if it made no difference.
+pub fn make(change: Change, amends: Bool = false) -> ignorable Bool {
+  changed = @document.after(change) else return false
+  if changed == @document { return false }
+  if not amends { @history.record(@setup) }
+  @setup.document = changed
+  true
+}
+
+pub fn step_back() { @history.undo(edit @setup) }
+
+pub fn step_forward() { @history.redo(edit @setup) }
+
+pub fn start_over() {
+  @history.record(@setup)
+  @setup = shop
+}

@@ -1,0 +1,53 @@
+// The whole mock page, with everything open to change.
+import icons { Icon }
+import ./inspector { Inspector }
+import ./state
+import ../stage/stage { Stage }
+import ../ui/elements { Elements }
+import ../ui/explanation { Explanation }
+
+pub view Workbench() {
+  var tilt = 100
+
+  <section id="workbench" class="chapter" tabindex="-1">
+    <div class="column">
+      <h2>"The workbench"</h2>
+      <p>"Here’s the whole shop. Restyle anything, and drag it to another parent."</p>
+    </div>
+    <div class="bench">
+      <Toolbar/>
+      <div class="panel editing">
+        <h3>"Elements " <small>"Drag one to move it"</small></h3>
+        <Elements
+          document={state.document}
+          selected={state.selected}
+          on.select={state.select(value)}
+          on.change={state.make(value)}
+        />
+        if state.document.style_of(state.selected) is some(style) {
+          <Inspector part={state.selected} style={style}/>
+        }
+      </div>
+      <div class="panel viewing">
+        <Stage document={state.document} pair={state.pair} tilt={edit @tilt}/>
+      </div>
+      <div class="panel comparing">
+        <Explanation document={state.document} pair={state.pair}/>
+      </div>
+    </div>
+  </section>
+}
+
+view Toolbar() {
+  <div class="tools">
+    <button class="ghost small" disabled={not state.can_undo} on.click={state.step_back()}>
+      <Icon name={icons.undo_2}/>"Undo"
+    </button>
+    <button class="ghost small" disabled={not state.can_redo} on.click={state.step_forward()}>
+      <Icon name={icons.redo_2}/>"Redo"
+    </button>
+    <button class="ghost small" disabled={state.is_untouched} on.click={state.start_over()}>
+      <Icon name={icons.rotate_ccw}/>"Start over"
+    </button>
+  </div>
+}

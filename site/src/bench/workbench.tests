@@ -1,0 +1,82 @@
+import test_tabs { css, open_tab }
+import ./steps { headline, layers, row, shop_layers }
+
+with test_tabs
+
+test "unsealing the header frees the menu, and Undo and Redo follow" {
+  tab = open_tab("/")
+  expect layers(tab) == shop_layers and tab.is_disabled("Undo") and tab.is_disabled("Start over")
+  tab.click("backdrop-filter")
+  expect layers(tab) == "body main header nav glow card tooltip banner sticker chat menu"
+  expect headline(tab) == ".menu covers .banner."
+
+  tab.click("Undo")
+  expect layers(tab) == shop_layers and tab.is_checked("backdrop-filter")
+  tab.click("Redo")
+  expect headline(tab) == ".menu covers .banner." and tab.is_disabled("Redo")
+}
+
+test "a typed number is one step of Undo, and so is the next" {
+  tab = open_tab("/")
+  tab.type("z-index", "125")
+  tab.click(row("chat"))
+  expect tab.value("z-index") == "50"
+  tab.type("z-index", "-1")
+  expect layers(tab) == "body chat main glow card tooltip banner sticker header nav menu"
+
+  tab.click("Undo")
+  expect tab.value("z-index") == "50"
+  tab.click("Undo")
+  expect layers(tab) == shop_layers and tab.is_disabled("Undo")
+}
+
+test "what isn't a z-index is refused, and doesn't follow the selection" {
+  tab = open_tab("/")
+  tab.click(row("banner"))
+  for text in ["top", "1.5", "2147483648"] {
+    tab.paste("z-index", text)
+    expect tab.is_visible(css(".inspector [role=alert]"))
+    tab.click(row("nav"))
+    expect tab.value("z-index") == "" and not tab.is_visible(css(".inspector [role=alert]"))
+    tab.click(row("banner"))
+  }
+
+  expect tab.value("z-index") == "1" and tab.is_disabled("Undo")
+}
+
+test "a static element's z-index is kept, and said to be ignored" {
+  tab = open_tab("/")
+  tab.click(row("banner"))
+  tab.type("position", "static")
+  expect tab.is_visible("It’s ignored while the position is static.")
+  expect layers(tab) == "body main banner header nav menu glow card tooltip sticker chat"
+}
+
+test "a dragged element takes its children along, and starting over can be undone" {
+  tab = open_tab("/")
+  tab.drag(row("nav"), row("chat"))
+  moved = "body main header glow card tooltip banner sticker chat nav menu"
+  expect layers(tab) == moved
+  tab.click("Start over")
+  expect layers(tab) == shop_layers
+  tab.click("Undo")
+  expect layers(tab) == moved
+}
+
+test "a drag that's called off changes nothing" {
+  tab = open_tab("/")
+  tab.hover(row("chat"))
+  tab.hover(row("menu"))
+  tab.pointer_down()
+  tab.point_at(row("chat"), 20.0, 8.0)
+  tab.press("escape")
+  tab.pointer_up()
+  expect layers(tab) == shop_layers and tab.is_disabled("Undo")
+}
+
+test "the body has no styles to change" {
+  tab = open_tab("/")
+  expect tab.count(css(".inspector input")) == 7
+  tab.click(row("body"))
+  expect tab.count(css(".inspector input")) == 0
+}
