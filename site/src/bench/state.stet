@@ -11,7 +11,7 @@ const shop = Setup {
   document: notation.literal(
     "0.body 1.header.relative.backdrop_filter 2.nav 3.menu.absolute.z9999 1.main 2.banner.relative.z1 3.sticker.absolute.z5 2.glow.absolute 2.card.transform 3.tooltip.absolute.z100 1.chat.fixed.z50"
   ),
-  pair: (:menu, :banner),
+  pair: (:banner, :menu),
 }
 
 var setup = shop
@@ -27,6 +27,16 @@ pub live can_redo = @history.can_redo()
 pub live is_untouched = @setup == shop
 
 pub fn select(part: Part) { @selected = part }
+
+pub fn compare(first: Part, second: Part) {
+  if first != second { @setup.pair = (first, second) }
+}
+
+// The element joins the one that was picked last, so any two picks in a row make a pair.
+pub fn pick(part: Part) {
+  compare(@pair.1, part)
+  select(part)
+}
 
 // A change that `amends` the last one shares its step of Undo, as the digits of a number do.
 // Returns false if it made no difference.

@@ -1,5 +1,6 @@
 // The whole mock page, with everything open to change.
 import icons { Icon }
+import ./choosing { PaintOrder, PairFields }
 import ./inspector { Inspector }
 import ./state
 import ../stage/stage { Stage }
@@ -12,7 +13,9 @@ pub view Workbench() {
   <section id="workbench" class="chapter" tabindex="-1">
     <div class="column">
       <h2>"The workbench"</h2>
-      <p>"Here’s the whole shop. Restyle anything, and drag it to another parent."</p>
+      <p>
+        "Here’s the whole shop. Restyle anything, or drag it to another parent. Choose any two elements to see which of their ancestors settled it."
+      </p>
     </div>
     <div class="bench">
       <Toolbar/>
@@ -29,9 +32,18 @@ pub view Workbench() {
         }
       </div>
       <div class="panel viewing">
-        <Stage document={state.document} pair={state.pair} tilt={edit @tilt}/>
+        <Stage
+          document={state.document}
+          pair={state.pair}
+          tilt={edit @tilt}
+          on.pick={state.pick(value)}
+        />
+        <h3>"Paint order " <small>"First to last, with sealed groups in brackets"</small></h3>
+        <PaintOrder/>
       </div>
       <div class="panel comparing">
+        <h3>"Compare " <small>"Or click any two layers"</small></h3>
+        <PairFields/>
         <Explanation document={state.document} pair={state.pair}/>
       </div>
     </div>

@@ -1,5 +1,6 @@
 /* They fade in during the second half of the tilt, once the page has made room. */
 .labels { opacity: calc(var(--tilt) * 2.5 - 1.5) }
+.faded { pointer-events: none }
 
 line { stroke: var(--part); stroke-opacity: 0.5 }
 circle { fill: var(--part) }

@@ -6,8 +6,8 @@ import ../model/part { Part }
 const gutter = 462.0
 const indent = 7.0
 
-pub view Labels(stack: Stack, pair: (Part, Part), pose: Pose) {
-  <g class="labels">
+pub view Labels(stack: Stack, pair: (Part, Part), pose: Pose, on.touch: Part) {
+  <g class="labels" class.faded={pose.tilt <= 0.6}>
     for group in stack.groups {
       x = gutter + indent * F64(group.nesting - 1)
       (top, bottom) = (level_of(group.top, pose) - 8.0, level_of(group.root, pose) + 8.0)
@@ -19,6 +19,7 @@ pub view Labels(stack: Stack, pair: (Part, Part), pose: Pose) {
       <g
         class="label part-{layer.part.name}"
         class.compared={layer.part == pair.0 or layer.part == pair.1}
+        on.pointerdown={on.touch(layer.part)}
       >
         <line x1={min(corner.x, x)} y1={corner.y} x2={x} y2={corner.y}/>
         <circle cx={x} cy={corner.y} r="4.5"/>

@@ -9,12 +9,21 @@ import ./stack { Stack }
 import ../model/document { Document }
 import ../model/part { Part }
 
+// A pointer that wanders less than this many pixels is clicking, and not dragging.
+const click_slack = 5.0
+
+// Where a press began, and the tilt then. It picks `part` unless it turns into a drag.
+data Press { x: F64, tilt: Int, part: Part?, is_drag: Bool = false }
+
 // `pair` is the two elements that are being compared, and `tilt` is a percentage.
-pub view Stage(document: Document, pair: (Part, Part), edit tilt: Int) {
+pub view Stage(document: Document, pair: (Part, Part), edit tilt: Int, on.pick: Part) {
   live layout = stack.of(document)
   live goal = pose.at_rest(@layout, @tilt)
   var shown = @goal
-  var drag_start: (F64, Int)? = none
+  var press: Press? = none
+
+  // A layer or a label hears a press first, and leaves its element here for the picture's handler.
+  var touched: Part? = none
 
   task glide {
     run while @shown != @goal
@@ -28,9 +37,25 @@ pub view Stage(document: Document, pair: (Part, Part), edit tilt: Int) {
     }
   }
 
+  fn grab(event: PointerEvent) {
+    if event.button == 0 {
+      @press = Press { x: event.client_x, tilt: @tilt, part: @touched }
+    }
+
+    @touched = none
+  }
+
   fn drag_to(x: F64) {
-    (start_x, start_tilt) = @drag_start else return
-    @tilt = (F64(start_tilt) + (x - start_x) / 2.5).to_int_clamped(0, 100)
+    start = @press else return
+    if not start.is_drag and (x - start.x).abs() < click_slack { return }
+    @press = Press { ..start, is_drag: true }
+    @tilt = (F64(start.tilt) + (x - start.x) / 2.5).to_int_clamped(0, 100)
+  }
+
+  fn let_go() {
+    start = @press else return
+    @press = none
+    if not start.is_drag and start.part is some(part) { on.pick(part) }
   }
 
   <div class="stage" style.--tilt={@shown.tilt}>
@@ -38,14 +63,14 @@ pub view Stage(document: Document, pair: (Part, Part), edit tilt: Int) {
       viewBox="0 0 {picture_width} {picture_height}"
       role="img"
       aria-label="A mock page. From the top down: {names_from_top(@layout)}."
-      on.pointerdown={if event.button == 0 { @drag_start = (event.client_x, @tilt) }}
+      on.pointerdown={grab(event)}
       on.pointermove={drag_to(event.client_x)}
-      on.pointerup={@drag_start = none}
-      on.pointercancel={@drag_start = none}
+      on.pointerup={let_go()}
+      on.pointercancel={@press = none}
     >
-      <Layers layout={@layout} shown={@shown}/>
+      <Layers layout={@layout} shown={@shown} on.touch={@touched = value}/>
       <Pin pair={pair} pose={@shown}/>
-      <Labels stack={@layout} pair={pair} pose={@shown}/>
+      <Labels stack={@layout} pair={pair} pose={@shown} on.touch={@touched = value}/>
     </svg>
     <label class="tilt">
       <span>"Flat"</span>
@@ -55,14 +80,14 @@ pub view Stage(document: Document, pair: (Part, Part), edit tilt: Int) {
   </div>
 }
 
-view Layers(layout: Stack, shown: Pose) {
+view Layers(layout: Stack, shown: Pose, on.touch: Part) {
   for layer in layout.layers {
     transform = shown.camera().transform(shown.height(layer.part))
     <g class="layer part-{layer.part.name}" data-part={layer.part.name}>
       for group in layout.groups if group.root == layer.part {
         <glass.Floor group={group} pose={shown}/>
       }
-      <g transform={transform}>
+      <g transform={transform} on.pointerdown={on.touch(layer.part)}>
         <rect class="sheet" width={Part.body.width} height={Part.body.height} rx="8"/>
         <Art part={layer.part}/>
       </g>
