@@ -5,6 +5,6 @@ select { width: 100%; min-width: 0; font-family: var(--font-code) }
 li { display: flex; align-items: center; margin: 0 }
 b { color: light-dark(#b97800, var(--seal)); font: 700 1.4rem/1 var(--font-code) }
 
-button { padding: 0.2rem 0.4rem; border: 1.5px solid transparent; border-radius: 7px }
+button { min-height: 0; padding: 0.1rem 0.3rem; border: 1.5px solid transparent; border-radius: 7px }
 button:hover { background: var(--muted) }
 button[aria-pressed="true"] { border-color: var(--primary) }

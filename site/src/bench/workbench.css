@@ -3,11 +3,15 @@ section { padding-inline: clamp(0.5rem, 1.2vw, 2rem); outline: none }
 
 .bench {
   display: grid;
-  grid-template: "tools tools tools" auto "editing viewing comparing" 1fr / 18.5rem minmax(0, 1fr) 22.5rem;
+  grid-template:
+    "tools tools tools"
+    "editing viewing comparing"
+    "editing fixing ordering" 1fr
+    / 18.5rem minmax(0, 1fr) 20.5rem;
   gap: 0.75rem 1.25rem;
   max-width: 92rem;
   margin: 2rem auto 0;
-  padding: 0.75rem 1.25rem 1.25rem;
+  padding: 0.75rem 1rem 1rem;
   border: 1px solid var(--border);
   border-radius: 24px;
   background: var(--card);
@@ -26,14 +30,31 @@ section { padding-inline: clamp(0.5rem, 1.2vw, 2rem); outline: none }
 .editing { grid-area: editing }
 .viewing { grid-area: viewing }
 .comparing { grid-area: comparing }
+.fixing { grid-area: fixing }
+.ordering { grid-area: ordering }
 
 .bench :global(h3) { font: 700 0.95rem var(--font-sans) }
 .bench :global(h3 small) { margin-left: 0.3rem; color: var(--muted-foreground); font-size: 0.8rem; font-weight: 400 }
 
 @media (max-width: 72rem) {
-  .bench { grid-template: "tools tools" "editing viewing" auto "editing comparing" 1fr / 18.5rem minmax(0, 1fr) }
+  .bench {
+    grid-template:
+      "tools tools"
+      "editing viewing"
+      "editing comparing"
+      "ordering fixing" 1fr
+      / 18.5rem minmax(0, 1fr);
+  }
 }
 
 @media (max-width: 46rem) {
-  .bench { grid-template: "tools" "viewing" "comparing" "editing" / minmax(0, 1fr); row-gap: 1.25rem; padding: 0.6rem 0.6rem 1rem }
+  .bench { display: flex; flex-direction: column; gap: 1.25rem; padding-inline: 0.6rem }
+  .editing { order: 1 }
+}
+
+/* On a phone, the picture stays in sight while the controls scroll under it. */
+@media (max-width: 30rem) and (min-height: 42rem) {
+  .viewing { position: sticky; top: 0; z-index: 1 }
+  .panel:not(.viewing) { isolation: isolate }
+  .panel :global(:is(button, input, select, [tabindex])) { scroll-margin-top: 22rem }
 }

@@ -3,6 +3,7 @@ import icons { Icon }
 import ./choosing { PaintOrder, PairFields }
 import ./inspector { Inspector }
 import ./state
+import ./suggestions { Suggestions }
 import ../stage/stage { Stage }
 import ../ui/elements { Elements }
 import ../ui/explanation { Explanation }
@@ -14,7 +15,7 @@ pub view Workbench() {
     <div class="column">
       <h2>"The workbench"</h2>
       <p>
-        "Here’s the whole shop. Restyle anything, or drag it to another parent. Choose any two elements to see which of their ancestors settled it."
+        "Here’s the whole shop. Restyle anything, or drag it to another parent. A padlock, or a gold number, marks an element that’s sealed. Choose any two elements to see which of their ancestors settled it, and what would reverse the result."
       </p>
     </div>
     <div class="bench">
@@ -38,13 +39,16 @@ pub view Workbench() {
           tilt={edit @tilt}
           on.pick={state.pick(value)}
         />
-        <h3>"Paint order " <small>"First to last, with sealed groups in brackets"</small></h3>
-        <PaintOrder/>
       </div>
       <div class="panel comparing">
         <h3>"Compare " <small>"Or click any two layers"</small></h3>
         <PairFields/>
         <Explanation document={state.document} pair={state.pair}/>
+      </div>
+      <div class="panel fixing"><Suggestions document={state.document} pair={state.pair}/></div>
+      <div class="panel ordering">
+        <h3>"Paint order " <small>"Groups are in brackets"</small></h3>
+        <PaintOrder/>
       </div>
     </div>
   </section>

@@ -25,7 +25,7 @@ pub fn to_lift(document: Document, chosen: Part, other: Part) -> List<Fix> {
     working.push(Fix { change, side_effects })
   }
 
-  working.sort_by(fix => fix.side_effects.size)
+  working.sort_by(fix => upheaval(fix, chosen))
 
   var best = List<Fix>()
   for fix in working {
@@ -39,6 +39,13 @@ pub fn to_lift(document: Document, chosen: Part, other: Part) -> List<Fix> {
 
 spec fn lifts(document: Document, change: Change, chosen: Part, other: Part) -> Bool {
   document.after(change) is some(changed) and covers(changed, chosen, other)
+}
+
+// Nobody wants to rearrange other elements for this one's sake. Nor does it count against a fix
+// that the chosen element rises over something else too.
+fn upheaval(fix: Fix, chosen: Part) -> (Bool, Size) {
+  moves_another = fix.change is :move(part, _, _) and part != chosen
+  (moves_another, fix.side_effects.count(swap => swap.upper != chosen))
 }
 
 // Whether two changes are versions of one idea, such as two numbers for the same z-index.

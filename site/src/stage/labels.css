@@ -13,6 +13,10 @@ tspan { fill: #a9a7cf }
 .long { font-size: 0.78em }
 .sealed { fill: var(--seal) }
 
-@container (max-width: 28rem) {
-  text { font: 19px var(--font-sans) }
+@container (max-width: 35rem) {
+  text { font: 16px var(--font-sans) }
+}
+
+@container (max-width: 26rem) {
+  text { font-size: 19px }
 }

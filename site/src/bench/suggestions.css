@@ -1,0 +1,25 @@
+.suggestions { display: grid; gap: 0.6rem; outline: none }
+
+ul { display: grid; grid-template-columns: repeat(auto-fill, minmax(15rem, 1fr)); gap: 0.35rem; padding: 0; list-style: none }
+li { margin: 0 }
+
+.link { justify-self: start }
+
+li button {
+  display: flex;
+  flex-direction: column;
+  align-items: stretch;
+  justify-content: start;
+  gap: 0.1rem;
+  width: 100%;
+  height: 100%;
+  padding: 0.35rem 0.65rem;
+  border: 1px solid var(--border);
+  border-radius: var(--radius);
+  font-size: 0.93rem;
+  text-align: start;
+}
+li button:hover { border-color: var(--primary); background: color-mix(in srgb, var(--primary) 7%, transparent) }
+
+button small { line-height: 1.3; color: var(--muted-foreground); font-size: 0.8rem }
+button .clean { color: light-dark(#12703f, #74dba4) }

@@ -1,0 +1,59 @@
+// Fixes in English. Code is marked with backticks.
+import ./explain { name }
+import ../model/document { Change }
+import ../model/fixes { Covering }
+import ../model/part { Part }
+
+pub fn instruction(change: Change) -> Text {
+  match change {
+    :set_position(part, position) => "Set `position: {position.name}` on {name(part)}"
+    :set_z_index(part, some(z_index)) => "Set `z-index: {z_index}` on {name(part)}"
+    :set_z_index(part, none) => "Remove `z-index` from {name(part)}"
+    :set_effect(part, effect, true) => "Add `{effect.declaration()}` to {name(part)}"
+    :set_effect(part, effect, false) => "Remove `{effect.property}` from {name(part)}"
+    :move(part, _, some(before)) => "Move {name(part)} to just before {name(before)}"
+    :move(part, parent, none) => "Move {name(part)} to the end of {name(parent)}"
+  }
+}
+
+pub fn side_effects(swaps: [Covering]) -> Text {
+  if swaps.is_empty() { return "No other overlap changes." }
+
+  var covered = Map<Part, List<Text>>()
+  for swap in swaps {
+    covered.get_or_insert(swap.upper, []).push(swap.lower.selector())
+  }
+
+  clauses = covered.map((upper, lowers) => "{upper.selector()} over {series(lowers)}")
+  "Also puts {clauses.join("; ")}."
+}
+
+fn series(words: [Text]) -> Text {
+  last = words.size - 1
+  if last == 0 { words[0] } else { "{words[..last].join(", ")} and {words[last]}" }
+}
+
+test "each kind of change reads as something to do" {
+  changes: List<Change> = [
+    :set_position(:nav, :fixed),
+    :set_z_index(:nav, none),
+    :set_effect(:nav, :isolation, true),
+    :move(:nav, :main, :card),
+  ]
+  expect changes.map(change => instruction(change).replace("`", "")) == [
+    "Set position: fixed on .nav",
+    "Remove z-index from .nav",
+    "Add isolation: isolate to .nav",
+    "Move .nav to just before .card",
+  ]
+}
+
+test "side effects are gathered by what rises" {
+  expect side_effects([]) == "No other overlap changes."
+  swaps = [
+    Covering { upper: :menu, lower: :chat },
+    Covering { upper: :card, lower: :glow },
+    Covering { upper: :menu, lower: :main },
+  ]
+  expect side_effects(swaps) == "Also puts .menu over .chat and .main; .card over .glow."
+}
