@@ -26,14 +26,16 @@ pub view Stage(document: Document, pair: (Part, Part), edit tilt: Int, on.pick: 
   var touched: Part? = none
 
   task glide {
-    run while @shown != @goal
-
-    var last_frame = await Window.next_frame()
     loop {
+      await until @shown != @goal
       if Window.matches_media("(prefers-reduced-motion: reduce)") { @shown = @goal }
-      now = await Window.next_frame()
-      @shown = @shown.toward(@goal, now - last_frame)
-      last_frame = now
+
+      var last_frame = await Window.next_frame()
+      while @shown != @goal {
+        now = await Window.next_frame()
+        @shown = @shown.toward(@goal, now - last_frame)
+        last_frame = now
+      }
     }
   }
 
