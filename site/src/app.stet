@@ -1,3 +1,4 @@
+import widgets/toasts
 import ./bench/workbench { Workbench }
 import ./essay/chapter { Chapter }
 import ./essay/lessons
@@ -9,4 +10,5 @@ view Page() {
     for at, lesson in lessons.all { <Chapter number={at + 1} lesson={lesson}/> }
     <Workbench/>
   </main>
+  <toasts.ToastList/>
 }

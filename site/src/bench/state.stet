@@ -5,7 +5,7 @@ import ../model/notation
 import ../model/part { Part }
 
 // `pair` is the two elements that are being compared.
-data Setup { document: Document, pair: (Part, Part) }
+pub data Setup { document: Document, pair: (Part, Part) }
 
 const shop = Setup {
   document: notation.literal(
@@ -14,19 +14,22 @@ const shop = Setup {
   pair: (:banner, :menu),
 }
 
-var setup = shop
+pub var setup = shop
 var history = undo.History<Setup>.new()
 
-// The element whose styles are showing.
-pub var selected = Part.header
+var last_selected = Part.header
 
 pub live document = @setup.document
 pub live pair = @setup.pair
+
+// The element whose styles are showing. Undo can bring back a page that lacks the last one chosen.
+pub live selected = if @document.find(@last_selected) is none { @pair.0 } else { @last_selected }
+
 pub live can_undo = @history.can_undo()
 pub live can_redo = @history.can_redo()
 pub live is_untouched = @setup == shop
 
-pub fn select(part: Part) { @selected = part }
+pub fn select(part: Part) { @last_selected = part }
 
 pub fn compare(first: Part, second: Part) {
   if first != second { @setup.pair = (first, second) }
@@ -52,7 +55,20 @@ pub fn step_back() { @history.undo(edit @setup) }
 
 pub fn step_forward() { @history.redo(edit @setup) }
 
-pub fn start_over() {
-  @history.record(@setup)
-  @setup = shop
+pub fn start_over() { replace_setup(shop) }
+
+// Puts a page on the workbench, and takes the reader there.
+pub action show(next: Setup) {
+  restart if running
+
+  replace_setup(next)
+  select(next.pair.0)
+  await next_draw()
+  Window.focus("bench")
+  Window.scroll_to("bench")
+}
+
+fn replace_setup(next: Setup) {
+  if next != @setup { @history.record(@setup) }
+  @setup = next
 }

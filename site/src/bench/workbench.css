@@ -1,4 +1,4 @@
-section { padding-inline: clamp(0.5rem, 1.2vw, 2rem); outline: none }
+section { padding-inline: clamp(0.5rem, 1.2vw, 2rem) }
 .column { padding-inline: 0.5rem; box-sizing: content-box }
 
 .bench {
@@ -15,6 +15,8 @@ section { padding-inline: clamp(0.5rem, 1.2vw, 2rem); outline: none }
   border: 1px solid var(--border);
   border-radius: 24px;
   background: var(--card);
+  outline: none;
+  scroll-margin-top: 1rem;
 }
 
 .tools {

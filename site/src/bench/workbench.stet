@@ -2,6 +2,7 @@
 import icons { Icon }
 import ./choosing { PaintOrder, PairFields }
 import ./inspector { Inspector }
+import ./sharing { CopyLink }
 import ./state
 import ./suggestions { Suggestions }
 import ../stage/stage { Stage }
@@ -11,14 +12,14 @@ import ../ui/explanation { Explanation }
 pub view Workbench() {
   var tilt = 100
 
-  <section id="workbench" class="chapter" tabindex="-1">
+  <section id="workbench" class="chapter">
     <div class="column">
       <h2>"The workbench"</h2>
       <p>
         "Here’s the whole shop. Restyle anything, or drag it to another parent. A padlock, or a gold number, marks an element that’s sealed. Choose any two elements to see which of their ancestors settled it, and what would reverse the result."
       </p>
     </div>
-    <div class="bench">
+    <div id="bench" class="bench" role="group" aria-label="Workbench" tabindex="-1">
       <Toolbar/>
       <div class="panel editing">
         <h3>"Elements " <small>"Drag one to move it"</small></h3>
@@ -65,5 +66,6 @@ view Toolbar() {
     <button class="ghost small" disabled={state.is_untouched} on.click={state.start_over()}>
       <Icon name={icons.rotate_ccw}/>"Start over"
     </button>
+    <CopyLink/>
   </div>
 }

@@ -20,6 +20,7 @@ figcaption {
   color: inherit;
   font-size: inherit;
 }
+figcaption .link { display: flex; margin: 0.4rem 0 0 auto }
 
 .ask { font: 700 1.3rem var(--font-heading) }
 .choices { display: grid; grid-template-columns: 1fr 1fr; gap: 0.75rem }

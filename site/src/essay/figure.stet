@@ -1,5 +1,6 @@
 // A figure that asks what covers what, and then shows the answer.
 import extra/code_view
+import ../bench/state { Setup }
 import ../model/document { Document }
 import ../model/part { Part }
 import ../stage/blueprint { Blueprint }
@@ -43,7 +44,12 @@ pub view Figure(
       />
     </div>
     if guess is not none {
-      <figcaption><Explanation document={document} pair={question.pair}/></figcaption>
+      <figcaption>
+        <Explanation document={document} pair={question.pair}/>
+        <button class="link" on.click={state.show(Setup { document, pair: question.pair })}>
+          "Open in the workbench"
+        </button>
+      </figcaption>
     }
   </figure>
 }

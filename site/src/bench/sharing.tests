@@ -1,0 +1,41 @@
+import test_tabs { css, open_tab }
+import ./steps { headline, layers, row, shop_layers }
+
+with test_tabs
+
+test "a copied link opens the same page and pair in another browser" {
+  tab = open_tab("/")
+  tab.drag(row("tooltip"), row("body"))
+  tab.type("z-index", "-7")
+  tab.type("Second element", ".tooltip")
+  tab.click("Copy link")
+  query = (tab.copied() else "").cut('?').1 else ""
+
+  friend = open_tab("/?{query}", browser: "friend")
+  expect layers(friend) == layers(tab) and layers(friend) != shop_layers
+  expect headline(friend) == ".tooltip covers .banner."
+  expect friend.bounding_box(css(".bench")).y < 400.0
+}
+
+test "a damaged link says so, and leaves the usual page" {
+  query = each(
+    "page=0.body+1.menu+3.nav&compare=menu.nav",
+    "page=0.body+1.menu&compare=menu.nav",
+    "page=0.body+1.menu&compare=menu.menu",
+    "page=0.body+1.menu",
+  )
+  tab = open_tab("/?{query}")
+  expect tab.is_visible("That link is damaged, so the workbench has its usual page.")
+  expect layers(tab) == shop_layers
+}
+
+test "a chapter's page can be taken to the workbench as it stands, and that can be undone" {
+  tab = open_tab("/")
+  tab.click(css("#negative .choices button", text: ".card"))
+  tab.click(css("#negative .switches label", text: ".card transform: scale(1)"))
+  tab.click("Open in the workbench")
+  expect layers(tab) == "body glow header main card" and headline(tab) == ".card covers .glow."
+  expect tab.texts(css(".inspector h3")) == ["Styles of .card"]
+  tab.click("Undo")
+  expect layers(tab) == shop_layers
+}
