@@ -2,9 +2,11 @@
 import icons { Icon }
 import ./choosing { PaintOrder, PairFields }
 import ./inspector { Inspector }
+import ./second_opinion { SecondOpinion }
 import ./sharing { CopyLink }
 import ./state
 import ./suggestions { Suggestions }
+import ../model/notation
 import ../stage/stage { Stage }
 import ../ui/elements { Elements }
 import ../ui/explanation { Explanation }
@@ -50,6 +52,7 @@ pub view Workbench() {
       <div class="panel ordering">
         <h3>"Paint order " <small>"Groups are in brackets"</small></h3>
         <PaintOrder/>
+        <SecondOpinion key={notation.write(state.document)} mock={state.document}/>
       </div>
     </div>
   </section>
