@@ -25,7 +25,8 @@ output { font-weight: 700; color: var(--primary-text) }
 .commit { margin-top: 0.3rem; font-size: 0.82rem; color: var(--muted-foreground) }
 
 /* It keeps room for its longest words, so that the buttons hold still. */
-.hint { min-height: 4.5em; color: var(--muted-foreground) }
+.hint { min-height: 3em; color: var(--muted-foreground) }
+nav { --gap: 1.5rem }
 
 @media (max-width: 56rem) {
   .opening { grid-template-columns: minmax(0, 1fr); gap: 1.25rem; padding-top: 1.5rem }

@@ -60,6 +60,10 @@ pub view Opening() {
         </button>
       </div>
       <p class="hint" role="status">{@hint}</p>
+      <nav class="row">
+        <a href="#ties">"Find out why"</a>
+        <a href="#workbench">"Skip to the workbench"</a>
+      </nav>
     </div>
     <Stage document={@document} pair={(:menu, :banner)} tilt={edit @tilt}/>
   </header>

@@ -60,6 +60,12 @@ pub fn Document.is_within(self, at: Size, ancestor: Size) -> Bool {
   at == ancestor or (at > 0 and @is_within(@parent(at), ancestor))
 }
 
+// The indexes of some elements and of all their ancestors, in document order.
+pub fn Document.lineage(self, parts: [Part]) -> List<Size> {
+  ends = parts.filter_map(part => @find(part))
+  List.filled_by(@nodes.size, at => Size(at)).filter(at => ends.any(end => @is_within(end, at)))
+}
+
 // The document with one change made. It's none if the change names an element that isn't there,
 // changes the body, or would put an element inside itself.
 pub fn Document.after(self, change: Change) -> Document? {

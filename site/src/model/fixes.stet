@@ -76,20 +76,10 @@ fn swaps(before: Document, after: Document) -> List<Covering> {
 // Only the two elements and their ancestors have any say. The plainer changes come first, and win
 // when fixes are equally gentle.
 fn candidates(document: Document, chosen: Part, other: Part) -> List<Change> {
-  parts = lineage(document, chosen) + lineage(document, other)
+  suspects = document.lineage([chosen]).reversed() + document.lineage([other]).reversed()
+  parts = suspects.filter(at => at > 0).map(at => document.nodes[at].part)
   numbers = telling_numbers(document)
   parts.flat_map(part => restylings(part, numbers)) + parts.flat_map(part => moves(document, part))
-}
-
-// An element and its ancestors, from the inside out, short of the body.
-fn lineage(document: Document, part: Part) -> List<Part> {
-  var at = document.find(part) else 0, parts = List<Part>()
-  while at > 0 {
-    parts.push(document.nodes[at].part)
-    at = document.parent(at)
-  }
-
-  parts
 }
 
 // Any other z-index sorts among the page's numbers just as one of these does.

@@ -4,10 +4,10 @@ import ../model/part { Part }
 
 // Only the given elements and their ancestors are listed, since no others affect how they compare.
 pub fn of(document: Document, parts: [Part]) -> Text {
-  wanted = parts.filter_map(part => document.find(part))
   var lines = List<Text>(), open = 0
-  for at, node in document.nodes {
-    if at == 0 or not wanted.any(other => document.is_within(other, at)) { continue }
+  for at in document.lineage(parts) {
+    if at == 0 { continue }
+    node = document.nodes[at]
     close_rules(edit lines, open, node.depth - 1)
     open = node.depth
     lines.push("{indent(open - 1)}{node.part.selector()} \{")

@@ -1,0 +1,23 @@
+// What to take back to work, and what the model leaves out.
+import ../ui/prose { Prose }
+
+const steps: List<Text> = [
+  "Leave the number alone. Go up from the hidden element, and note each ancestor that’s sealed. Do the same for whatever covers it.",
+  "Find where the two paths part. Those two elements are the only ones being compared.",
+  "Remove the seal if it’s an accident, raise that ancestor if it isn’t, or move your element out of it.",
+]
+
+pub view Closing() {
+  <footer class="chapter">
+    <div class="column">
+      <h2>"The next time it hides"</h2>
+      <ol>
+        for step in steps { <li><Prose text={step}/></li> }
+      </ol>
+      <h3>"What this model leaves out"</h3>
+      <p class="small-print">
+        <Prose text="Every element here is a plain block, and keeps its spot however it’s styled or moved. Real pages have more seals, such as `mix-blend-mode`, `clip-path`, `mask`, `perspective` and `contain: paint`. A flex or grid item obeys `z-index` with no `position`. Floats and text have steps of their own in the paint order, and `overflow` can cut a menu off without covering it. An open popover or modal dialog goes in the top layer, over every group, which is often the best fix of all."/>
+      </p>
+    </div>
+  </footer>
+}
