@@ -41,11 +41,11 @@ spec fn lifts(document: Document, change: Change, chosen: Part, other: Part) -> 
   document.after(change) is some(changed) and covers(changed, chosen, other)
 }
 
-// Nobody wants to rearrange other elements for this one's sake. Nor does it count against a fix
-// that the chosen element rises over something else too.
+// Sending the chosen element out to the body is an everyday fix, and any other move is a last
+// resort. It doesn't count against a fix that the chosen element rises over something else too.
 fn upheaval(fix: Fix, chosen: Part) -> (Bool, Size) {
-  moves_another = fix.change is :move(part, _, _) and part != chosen
-  (moves_another, fix.side_effects.count(swap => swap.upper != chosen))
+  is_odd_move = fix.change is :move(part, parent, _) and (part, parent) != (chosen, Part.body)
+  (is_odd_move, fix.side_effects.count(swap => swap.upper != chosen))
 }
 
 // Whether two changes are versions of one idea, such as two numbers for the same z-index.

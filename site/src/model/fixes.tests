@@ -17,17 +17,15 @@ test "a sealed menu's fixes never touch its own number" {
 test "a fix says which other overlapping pairs it swaps, and one that upsets others comes later" {
   document =
     literal("0.body 1.banner.relative.z3 1.tooltip.absolute.z2 1.chat.fixed.z2 1.menu.absolute.z1")
-  expect to_lift(document, :menu, :banner)[..3] == [
+  expect to_lift(document, :menu, :banner)[..2] == [
     Fix { change: :set_z_index(:menu, 3), side_effects: [Covering { upper: :menu, lower: :chat }] },
-    Fix {
-      change: :move(:menu, :banner, none),
-      side_effects: [Covering { upper: :menu, lower: :chat }],
-    },
     Fix {
       change: :set_z_index(:banner, none),
       side_effects: [Covering { upper: :tooltip, lower: :banner }],
     },
   ]
+  expect to_lift(document, :menu, :banner)[2..]
+    .any(fix => fix.change == :move(:menu, :banner, none))
 }
 
 test "the largest z-index can't be outbid" {
