@@ -8,7 +8,7 @@
   --font-size: 15px;
   --radius: 10px;
   --gutter: clamp(1rem, 3vw, 2.5rem);
-  --paper: light-dark(#faf6ee, #15141c);
+  --paper: light-dark(#faf6ee, #100f0d);
   --night: #1a1936;
   --seal: #ffc857;
 
@@ -46,6 +46,6 @@ code { font-family: var(--font-code) }
 
 /* The essay's running text. */
 .column { display: grid; gap: 1rem; max-width: 42rem; margin-inline: auto }
-.column > p { font: 1.25rem/1.55 var(--font-heading) }
-.column h2 { font: 700 2.2rem/1.15 var(--font-heading) }
+.column > p { font: clamp(1.1rem, 3.5vw, 1.25rem)/1.55 var(--font-heading) }
+.column h2 { font: 700 clamp(1.7rem, 6vw, 2.2rem)/1.15 var(--font-heading) }
 .numeral { margin-right: 0.2em; color: var(--primary-text) }

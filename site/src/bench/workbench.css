@@ -52,11 +52,13 @@ section { padding-inline: clamp(0.5rem, 1.2vw, 2rem) }
 @media (max-width: 46rem) {
   .bench { display: flex; flex-direction: column; gap: 1.25rem; padding-inline: 0.6rem }
   .editing { order: 1 }
+  .tools { gap: 0 }
+  .tools :global(button) { padding-inline: 0.35rem }
 }
 
 /* On a phone, the picture stays in sight while the controls scroll under it. */
 @media (max-width: 30rem) and (min-height: 42rem) {
-  .viewing { position: sticky; top: 0; z-index: 1 }
+  .viewing { position: sticky; top: 0; z-index: 1; background: var(--card) }
   .panel:not(.viewing) { isolation: isolate }
   .panel :global(:is(button, input, select, [tabindex])) { scroll-margin-top: 22rem }
 }

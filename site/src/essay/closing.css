@@ -1,6 +1,6 @@
 footer { padding-bottom: 6rem }
 
-ol { display: grid; gap: 0.6rem; padding-left: 1.5rem; font: 1.25rem/1.5 var(--font-heading) }
+ol { display: grid; gap: 0.6rem; padding-left: 1.5rem; font: clamp(1.1rem, 3.5vw, 1.25rem)/1.5 var(--font-heading) }
 li { margin: 0 }
 li::marker { color: var(--primary-text); font-weight: 700 }
 

@@ -32,8 +32,16 @@ figcaption .link { display: flex; margin: 0.4rem 0 0 auto }
 
 @media (max-width: 52rem) {
   figure {
-    grid-template: "picture" "controls" "source" / minmax(0, 1fr);
+    display: flex;
+    flex-direction: column;
     margin-inline: -0.5rem;
     padding: 0.6rem 0.6rem 1rem;
   }
+}
+
+/* On a phone, the answer stays in sight while the controls scroll under it. */
+@media (max-width: 30rem) and (min-height: 42rem) {
+  figure:has(figcaption) .picture { position: sticky; top: 0; z-index: 1; background: var(--card) }
+  .controls, .source { isolation: isolate }
+  figure :global(:is(button, input, label, [tabindex])) { scroll-margin-top: 22rem }
 }

@@ -29,7 +29,10 @@ output { font-weight: 700; color: var(--primary-text) }
 nav { --gap: 1.5rem }
 
 @media (max-width: 56rem) {
-  .opening { grid-template-columns: minmax(0, 1fr); gap: 1.25rem; padding-top: 1.5rem }
-  .words { gap: 0.9rem }
+  .opening { grid-template-columns: minmax(0, 1fr); gap: 0.9rem; padding-top: 1.5rem }
+
+  /* The picture comes straight after the buttons, so that both are on the screen. */
+  .words { display: contents }
+  .hint, nav { order: 1 }
   .lede { font-size: 1.15rem }
 }

@@ -3,6 +3,14 @@
 
 pub data Area { left: Int, top: Int, width: Int, height: Int }
 
+pub fn Area.overlap(self, other: Area) -> Area? {
+  (left, top) = (max(@left, other.left), max(@top, other.top))
+  right = min(@left + @width, other.left + other.width)
+  bottom = min(@top + @height, other.top + other.height)
+  if right <= left or bottom <= top { return none }
+  Area { left, top, width: right - left, height: bottom - top }
+}
+
 // The smallest area that holds both.
 pub fn Area.joined(self, other: Area) -> Area {
   (left, top) = (min(@left, other.left), min(@top, other.top))
@@ -33,14 +41,7 @@ pub fn Part.area(self) -> Area {
   Area { left: @left, top: @top, width: @width, height: @height }
 }
 
-pub fn Part.overlap(self, other: Part) -> Area? {
-  left: Int = max(@left, other.left)
-  top: Int = max(@top, other.top)
-  right = min(Int(@left) + @width, Int(other.left) + other.width)
-  bottom = min(Int(@top) + @height, Int(other.top) + other.height)
-  if right <= left or bottom <= top { return none }
-  Area { left, top, width: right - left, height: bottom - top }
-}
+pub fn Part.overlap(self, other: Part) -> Area? { @area().overlap(other.area()) }
 
 expect Part.menu.overlap(:banner) == Area { left: 244, top: 76, width: 132, height: 92 }
 expect Part.menu.overlap(:card) is none

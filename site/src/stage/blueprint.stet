@@ -33,16 +33,20 @@ view Box(area: Area, ...rect) {
   <rect x={area.left} y={area.top} width={area.width} height={area.height} rx="6" .../>
 }
 
-// The name goes in the top left corner, unless the other element is there.
+// The name goes in the first corner that the other element leaves clear.
 view Tag(part: Part, other: Part) {
-  is_crowded =
-    part.overlap(other) is some(area) and area.left - part.left < 70 and area.top - part.top < 24
+  spots = tag_spots(part)
+  spot = spots.first_where(area => area.overlap(other.area()) is none) else spots[0]
 
-  <text
-    class="tag part-{part.name}"
-    x={part.left + 7}
-    y={if is_crowded { part.top + part.height - 8 } else { part.top + 17 }}
-  >
-    {part.selector()}
-  </text>
+  <text class="tag part-{part.name}" x={spot.left + 6} y={spot.top + 15}>{part.selector()}</text>
+}
+
+fn tag_spots(part: Part) -> [Area; 3] {
+  Area { left, top, width, height } = part.area()
+  first = Area { left, top, width: 8 * part.selector().size + 8, height: 21 }
+  [
+    first,
+    Area { ..first, left: left + width - first.width },
+    Area { ..first, top: top + height - first.height },
+  ]
 }
