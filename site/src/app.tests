@@ -1,4 +1,4 @@
-import test_tabs { css, open_tab }
+import test_tabs { css, open_blank_tab, open_tab, wait }
 
 with test_tabs
 
@@ -11,6 +11,22 @@ test "the whole essay fits a phone, with every question answered" {
 
   expect tab.count(css("figcaption")) == 7
   expect not tab.overflows_horizontally(css("html"))
+}
+
+test "the page opens at its top, and picking a layer doesn't scroll it" {
+  tab = open_blank_tab()
+  tab.resize(390, 800)
+  tab.visit("/")
+  wait(1s)
+  expect tab.bounding_box(css(".opening")).y == 0.0
+
+  label = css("#workbench .label.part-chat text")
+  tab.hover(label)
+  before = tab.bounding_box(css(".bench")).y
+  tab.click(label)
+  wait(1s)
+  expect tab.texts(css(".element.selected .name")) == [".chat"]
+  expect tab.bounding_box(css(".bench")).y == before
 }
 
 test "the opening's links lead to the essay and the workbench" {

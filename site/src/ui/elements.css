@@ -3,3 +3,5 @@
 .element { display: flex; gap: 0.35rem; align-items: center; min-width: 0; cursor: grab }
 small { overflow: hidden; color: var(--muted-foreground); font-size: 0.78rem; text-overflow: ellipsis; white-space: nowrap }
 .seal { display: inline-flex; color: light-dark(#a36a00, var(--seal)); font-size: 0.8rem }
+
+.elements :global([role="treeitem"]:has(.selected)) { background: color-mix(in srgb, var(--primary) 14%, transparent) }

@@ -9,15 +9,24 @@ import ../model/part { Part }
 import ../model/style { Style }
 
 pub view Elements(document: Document, selected: Part, on.select: Part, on.change: Change) {
+  // The tree scrolls the window to any selection that it's given. So it's only told of one that was
+  // made in it, for as long as it has the focus, and the row's own class does the highlighting.
+  var chosen_here: Text? = none
+
   live outline = trees.from_items([item_for(document, 0)])
   live tree = tree_view.tree(
     @outline,
-    selected: selected.name,
+    selected: @chosen_here,
     selects_branches: true,
-    on.select: if Part.from_name(value) is some(part) { on.select(part) },
+    on.select: choose(value),
   )
 
-  <div class="elements">
+  fn choose(id: Str) {
+    @chosen_here = id
+    on.select(Part.from_name(id) else return)
+  }
+
+  <div class="elements" on.focusout={@chosen_here = none}>
     <movable.Movable
       tree={@tree}
       label="Elements"
@@ -26,14 +35,18 @@ pub view Elements(document: Document, selected: Part, on.select: Part, on.change
     >
       view text(row) {
         part = Part.from_name(row.id) else return
-        <Element part={part} style={document.style_of(part) else Style {}}/>
+        <Element
+          part={part}
+          style={document.style_of(part) else Style {}}
+          is_selected={part == selected}
+        />
       }
     </movable.Movable>
   </div>
 }
 
-view Element(part: Part, style: Style) {
-  <span class="element" data-part={part.name}>
+view Element(part: Part, style: Style, is_selected: Bool) {
+  <span class="element" class.selected={is_selected} data-part={part.name}>
     <Name part={part}/>
     if style.is_sealed() {
       <span class="seal" role="img" aria-label="sealed"><Icon name={icons.lock}/></span>
