@@ -54,3 +54,17 @@ test "a click in the picture picks what's on top there, and a drag doesn't" {
   tab.pointer_up()
   expect tab.value("Second element") == "sticker"
 }
+
+test "a touch that's interrupted picks nothing" {
+  tab = open_tab("/")
+  label = css("#workbench .label.part-card text")
+  tab.hover(label)
+  spot = tab.bounding_box(label)
+  frame = tab.bounding_box(css(".bench"))
+  tab.finger_down(css(".bench"), spot.x - frame.x + 10.0, spot.y - frame.y + spot.height / 2.0)
+  tab.cancel_touch()
+  expect tab.value("Second element") == "menu"
+  tab.finger_down(css(".bench"), spot.x - frame.x + 10.0, spot.y - frame.y + spot.height / 2.0)
+  tab.finger_up()
+  expect tab.value("Second element") == "card"
+}

@@ -26,7 +26,7 @@ pub view Suggestions(document: Document, pair: (Part, Part)) {
     <ul>
       for fix in @shown key advice.instruction(fix.change) {
         <li>
-          <button class="plain" on.click={apply(fix.change, event)}>
+          <button class="plain" on.click={apply(fix.change)}>
             <span class="instruction"><Prose text={advice.instruction(fix.change)}/></span>
             <small class.clean={fix.side_effects.is_empty()}>
               {advice.side_effects(fix.side_effects)}
@@ -43,9 +43,7 @@ pub view Suggestions(document: Document, pair: (Part, Part)) {
   </div>
 }
 
-fn apply(change: Change, event: PointerEvent) {
-  // The second half of a double click would land on a fix that reverses this one.
-  if event.click_count > 1 { return }
+fn apply(change: Change) {
   state.make(change)
   state.select(change.part())
 }

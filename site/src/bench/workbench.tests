@@ -80,3 +80,14 @@ test "the body has no styles to change" {
   tab.click(row("body"))
   expect tab.count(css(".inspector input")) == 0
 }
+
+test "no row goes missing when a branch is emptied or a leaf gets a child" {
+  tab = open_tab("/")
+  rows = css("#workbench .element")
+  tab.drag(row("menu"), row("chat"))
+  expect tab.count(rows) == 11
+  tab.click("Undo")
+  expect tab.count(rows) == 11
+  tab.click("Redo")
+  expect tab.count(rows) == 11
+}

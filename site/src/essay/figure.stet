@@ -54,12 +54,11 @@ pub view Figure(
   </figure>
 }
 
-// The second half of a double click on “Next puzzle” isn't a guess.
 view Ask(pair: (Part, Part), on.guess: Part) {
   <p class="ask">"Which one ends up on top?"</p>
   <div class="choices">
     for part in [pair.0, pair.1] {
-      <button on.click={if event.click_count < 2 { on.guess(part) }}>
+      <button on.click={on.guess(part)}>
         <Name part={part}/>
       </button>
     }

@@ -18,9 +18,7 @@ fn answer(part: Part) {
   if part == @question.answer() { @right += 1 }
 }
 
-fn next_puzzle(event: PointerEvent) {
-  // This button appears under the pointer, so it can get the second half of a double click.
-  if event.click_count > 1 { return }
+fn next_puzzle() {
   @seed = new_seed()
   @guess = none
 }
@@ -40,7 +38,7 @@ pub view Practice() {
       on.guess={answer(value)}
     >
       <div class="row">
-        <button class="primary" on.click={next_puzzle(event)}>"Next puzzle"</button>
+        <button class="primary" on.click={next_puzzle()}>"Next puzzle"</button>
         <span class="score">"{@right} of {@answered} right"</span>
       </div>
     </Figure>
