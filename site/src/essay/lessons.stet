@@ -80,7 +80,7 @@ const versions = Lesson {
     pair: (:sticker, :menu),
   },
   controls: :switches([z_index_switch(:header, 3), z_index_switch(:banner, 2)]),
-  moral: "The menu is really at 3.1 and the sticker is at 2.9999, and version 3.1 is the later one. Go down from `body` to each element, and the first place where the two paths part settles everything. No number after that is ever looked at. So when something hides, the one to change is usually an ancestor.",
+  moral: "The menu is really at 3.1 and the sticker is at 2.9999, and version 3.1 is the later one. Go down from `body` to each element, counting only the sealed ancestors, and the first place where the two paths part settles everything. No number after that is ever looked at. So when something hides, the one to change is usually an ancestor.",
 }
 
 const negative = Lesson {

@@ -7,11 +7,11 @@ data Attempt { z_index: ZIndex, message: Text }
 
 const attempts: List<Attempt> = [
   Attempt { z_index: 9, message: "Add the flavors menu" },
-  Attempt { z_index: 99, message: "Fix menu hiding behind banner" },
+  Attempt { z_index: 99, message: "Fix hidden menu" },
   Attempt { z_index: 999, message: "Really fix menu" },
   Attempt { z_index: 99_999, message: "menu!!" },
   Attempt { z_index: 9_999_999, message: "please" },
-  Attempt { z_index: max_z_index, message: "There is no bigger number" },
+  Attempt { z_index: max_z_index, message: "Out of numbers" },
 ]
 
 var attempt = 0

@@ -4,7 +4,7 @@ svg { display: block; width: 100% }
 .contender { fill: var(--part); fill-opacity: 0.14; stroke: var(--part); stroke-width: 2 }
 .overlap { fill: #3d3a7d; stroke: white; stroke-width: 1.5 }
 
-.mark { font: 700 26px var(--font-heading); fill: white; text-anchor: middle; dominant-baseline: central }
+.mark { font: 700 22px var(--font-heading); fill: white; text-anchor: middle; dominant-baseline: central }
 .tag {
   font: 700 13px var(--font-code);
   fill: color-mix(in srgb, var(--part) 70%, white);
