@@ -44,7 +44,8 @@ pub fn Document.style_of(self, part: Part) -> Style? { @nodes[try @find(part)].s
 
 pub fn Document.parent(self, at: Size) -> Size {
   require 0 < at < @nodes.size
-  claim result < at
+  claim result < at and @nodes[result].depth + 1 == @nodes[at].depth
+  claim every between in result + 1..at { @nodes[between].depth >= @nodes[at].depth }
   claim never panics
 
   @nodes[..at].find_last_where(node => node.depth < @nodes[at].depth)

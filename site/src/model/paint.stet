@@ -64,7 +64,7 @@ pub fn host(document: Document, at: Size) -> Size {
 pub fn nearest_host(document: Document, at: Size, is_in_flow: Bool) -> Size {
   require at < document.nodes.size
   decreases at
-  claim result <= at
+  claim result <= at and (is_in_flow or is_sealed(document, result))
   claim never panics except ["deep recursion"]
 
   if is_sealed(document, at) or (is_in_flow and level(document, at) is not :in_flow) { return at }

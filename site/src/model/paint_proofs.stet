@@ -158,3 +158,14 @@ pub proof fn covering_is_coming_later(document: Document, a: Size, b: Size) {
 
   one_is_under(document, stack[a], stack[b])
 }
+
+// An element that has a level of its own is hosted by a sealed ancestor, with no other in between.
+pub proof fn hosts_are_the_nearest_seals(document: Document, at: Size, group: Size) {
+  require 0 < at < document.nodes.size, level(document, at) is not :in_flow
+  require group < at, is_sealed(document, group), document.is_within(at, group)
+  claim is_sealed(document, host(document, at)) and document.is_within(at, host(document, at))
+  claim document.is_within(host(document, at), group)
+
+  hosts_are_ancestors(document, at)
+  hosts_stay_inside(document, group, at)
+}
