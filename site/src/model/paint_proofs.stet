@@ -22,6 +22,8 @@ pub proof fn groups_stay_together(
       and document.is_within(stack[low], group)
       and document.is_within(stack[high], group) {
     outsiders_meet_the_group(document, group, stack[low], stack[middle])
+
+    // An outsider that's over one member is over the group, and so over the other member too.
     outsiders_meet_the_group(document, group, stack[high], stack[middle])
     one_is_under(document, stack[middle], stack[high])
   }
@@ -66,7 +68,6 @@ pub proof fn outsiders_meet_the_group(
 
   if member != group and outsider > 0 {
     hosts_stay_inside(document, group, member)
-    hosts_stay_inside(document, group, outsider)
     if host(document, member) < host(document, outsider) {
       outsiders_meet_the_group(document, group, member, host(document, outsider))
     } else {
@@ -118,8 +119,6 @@ pub proof fn under_is_transitive(document: Document, a: Size, b: Size, c: Size) 
     under_is_transitive(document, host(document, a), host(document, b), c)
     under_is_transitive(document, host(document, a), b, host(document, c))
     under_is_transitive(document, a, host(document, b), host(document, c))
-    one_is_under(document, a, host(document, b))
-    one_is_under(document, c, host(document, b))
   }
 }
 
@@ -166,6 +165,5 @@ pub proof fn hosts_are_the_nearest_seals(document: Document, at: Size, group: Si
   claim is_sealed(document, host(document, at)) and document.is_within(at, host(document, at))
   claim document.is_within(host(document, at), group)
 
-  hosts_are_ancestors(document, at)
   hosts_stay_inside(document, group, at)
 }

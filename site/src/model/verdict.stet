@@ -78,10 +78,7 @@ fn rivals(document: Document, lower: Size, upper: Size) -> (Size, Size) {
 
   upper_host = host(document, upper)
   if upper_host == lower { return (lower, upper) }
-  if lower == 0 or host(document, lower) < upper_host {
-    proof paint_proofs.hosts_are_ancestors(document, upper)
-    return rivals(document, lower, upper_host)
-  }
+  if lower == 0 or host(document, lower) < upper_host { return rivals(document, lower, upper_host) }
 
   if host(document, lower) == upper_host { return (lower, upper) }
   proof paint_proofs.hosts_are_ancestors(document, lower)
