@@ -91,3 +91,13 @@ test "no row goes missing when a branch is emptied or a leaf gets a child" {
   tab.click("Redo")
   expect tab.count(rows) == 11
 }
+
+test "padlocks and gold numbers mark just the sealed elements" {
+  tab = open_tab("/")
+  tab.click(row("banner"))
+  tab.type("position", "static")
+  expect tab.texts(css("#workbench .element:has(.seal) .name"))
+    == [".header", ".menu", ".sticker", ".card", ".tooltip", ".chat"]
+  expect tab.texts(css("#workbench .label:has(.sealed)"))
+    == [".header auto", ".menu 9999", ".card auto", ".tooltip 100", ".sticker 5", ".chat 50"]
+}

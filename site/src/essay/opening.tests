@@ -44,3 +44,31 @@ test "dragging the picture tilts it, until the pointer is let go" {
   tab.point_at(picture, 50.0, 300.0)
   expect tab.value(css(".opening .tilt input")) == "100"
 }
+
+test "the pin, the case and the labels line up with the layers that they're about" {
+  tab = open_tab("/")
+  tab.click("Tilt the page")
+  wait(2s)
+  (header, menu, banner) =
+    (middle_of(tab, "header"), middle_of(tab, "menu"), middle_of(tab, "banner"))
+
+  pins = tab.bounding_boxes(css(".opening .pin ellipse"))
+  expect (pins[0].y - pins[1].y - (menu - banner)).abs() < 1.0
+
+  // The case clears its lowest and highest members by about 9 pixels each.
+  floor = tab.bounding_box(css(".opening .floor"))
+  lid = tab.bounding_box(css(".opening .lid"))
+  expect 16.0 < floor.y - lid.y - (header - menu) < 20.0
+
+  dots = ["header", "menu", "banner"].map(
+    part => tab.bounding_box(css(".opening .label.part-{part} circle"))
+  )
+  (header_dot, menu_dot, banner_dot) = (
+    dots[0].y + dots[0].height / 2.0,
+    dots[1].y + dots[1].height / 2.0,
+    dots[2].y + dots[2].height / 2.0,
+  )
+  expect (header_dot - banner_dot - (header - banner)).abs() < 1.0
+  bracket = tab.bounding_box(css(".opening .bracket"))
+  expect banner_dot < bracket.y < menu_dot < header_dot < bracket.y + bracket.height
+}
