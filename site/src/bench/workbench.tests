@@ -16,6 +16,20 @@ test "unsealing the header frees the menu, and Undo and Redo follow" {
   expect headline(tab) == ".menu covers .banner." and tab.is_disabled("Redo")
 }
 
+test "an element with two effects stays sealed until both are off" {
+  tab = open_tab("/")
+  tab.click("opacity")
+  expect tab.has_text(
+    css("#workbench .reasons"),
+    "by opacity: 0.99 and backdrop-filter: blur(8px),",
+  )
+  tab.click("backdrop-filter")
+  expect layers(tab) == shop_layers and tab.is_checked("opacity")
+  expect tab.has_text(css("#workbench .reasons"), "inside .header by opacity: 0.99,")
+  tab.click("opacity")
+  expect headline(tab) == ".menu covers .banner."
+}
+
 test "a typed number is one step of Undo, and so is the next" {
   tab = open_tab("/")
   tab.type("z-index", "125")

@@ -28,6 +28,20 @@ test "a fix says which other overlapping pairs it swaps, and one that upsets oth
     .any(fix => fix.change == :move(:menu, :banner, none))
 }
 
+test "removing an effect is no fix while another one still seals the element" {
+  twice_sealed = literal("0.body 1.header.opacity.filter 2.menu.absolute.z9 1.banner.relative.z1")
+  expect to_lift(twice_sealed, :menu, :banner).map(fix => fix.change) == [
+    :set_z_index(:banner, -1),
+    :set_position(:banner, :static),
+    :move(:menu, :body, none),
+    :move(:header, :banner, none),
+    :move(:banner, :header, none),
+  ]
+
+  once_sealed = twice_sealed.after(:set_effect(:header, :opacity, false)) else panic("it's there")
+  expect to_lift(once_sealed, :menu, :banner)[0].change == :set_effect(:header, :filter, false)
+}
+
 test "the largest z-index can't be outbid" {
   document = literal("0.body 1.menu.absolute.z1 1.banner.relative.z2147483647")
   expect not to_lift(document, :menu, :banner).any(fix => fix.change is :set_z_index(:menu, _))

@@ -1,7 +1,7 @@
-import ./samples { sample }
+import ./samples { sample, small_sample }
 
 test "a document reads back as it was written" (seed: u32) {
-  expect read(write(sample(seed))) == sample(seed)
+  for document in [sample(seed), small_sample(seed)] { expect read(write(document)) == document }
 }
 
 test "text that isn't a tree of known elements is refused" {

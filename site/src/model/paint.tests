@@ -1,5 +1,5 @@
 import ./notation { literal }
-import ./samples { sample }
+import ./samples { sample, small_sample }
 
 fn painted(text: Str) -> Text {
   document = literal(text)
@@ -10,6 +10,11 @@ test "no number lifts a menu out of a sealed header" {
   expect painted("0.body 1.header 2.menu.absolute.z9 1.banner.relative.z1")
     == "body header banner menu"
   expect painted("0.body 1.header.opacity 2.menu.absolute.z2147483647 1.banner.relative.z1")
+    == "body header menu banner"
+}
+
+test "two effects seal just as one does" {
+  expect painted("0.body 1.header.opacity.filter 2.menu.absolute.z9 1.banner.relative.z1")
     == "body header menu banner"
 }
 
@@ -99,6 +104,7 @@ fn layers_in(document: Document, parent: Size) -> List<Size> {
 }
 
 test "the order is the one that the CSS specification's steps give" (seed: u32) {
-  document = sample(seed)
-  expect order(document) == paint_context(document, 0)
+  for document in [sample(seed), small_sample(seed)] {
+    expect order(document) == paint_context(document, 0)
+  }
 }

@@ -16,14 +16,35 @@ pub fn sample(seed: u32) -> Document {
   for part in parts {
     deepest = Int(nodes[nodes.size - 1].depth) + 1
     depth = if rng.below(2) == 0 { deepest } else { 1 + rng.below(deepest) }
-    var style = Style { z_index: z_indexes[rng.below(z_indexes.size)] }
-    if rng.below(3) > 0 { style.position = Position.all[rng.below(Position.all.size)] }
-    if rng.below(5) == 0 {
-      style.set_effect(Effect.all[rng.below(Effect.all.size)], true)
-    }
-
-    nodes.push(Node { depth: u8(depth), part, style })
+    nodes.push(Node { depth: u8(depth), part, style: draw_style(edit rng) })
   }
 
   Document.of(nodes) else panic("a sample is a tree")
+}
+
+// A page that lacks some parts, as a chapter's does. It has from one to six elements.
+pub fn small_sample(seed: u32) -> Document {
+  Document.of(sample(seed).nodes[..=seed % 6]) else panic("the start of a tree is a tree")
+}
+
+fn draw_style(edit rng: random.Rng) -> Style {
+  var style = Style { z_index: z_indexes[rng.below(z_indexes.size)] }
+  if rng.below(3) > 0 { style.position = Position.all[rng.below(Position.all.size)] }
+  if rng.below(5) == 0 {
+    for _ in 0..=rng.below(3) {
+      style.set_effect(Effect.all[rng.below(Effect.all.size)], true)
+    }
+  }
+
+  style
+}
+
+test "the samples have elements that only their effects seal, by one effect and by several" {
+  styles = List
+    .filled_by(60, seed => sample(u32(seed)))
+    .flat_map(document => document.nodes.map(node => node.style))
+    .filter(style => style.position == :static)
+  for size in 1..=3 {
+    expect styles.count(style => style.effects.size == size) >= 3
+  }
 }
