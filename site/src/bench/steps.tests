@@ -1,11 +1,14 @@
 // What the workbench's tests do and read.
 import test_tabs { BrowserTab, css }
+import ../stage/pictures { drawn, labeled }
 
 pub fn row(name: Str) -> Text { css("#workbench .element[data-part={name}]") }
 
-// The picture's layers, from the bottom up.
+// The picture's layers, from the bottom up. Their labels have to agree with them.
 pub fn layers(tab: BrowserTab) -> Text {
-  tab.texts(css("#workbench .label")).map(label => label.cut(' ').0.replace(".", "")).join(" ")
+  order = drawn(tab, "#workbench")
+  expect labeled(tab, "#workbench") == order
+  order
 }
 
 pub fn headline(tab: BrowserTab) -> Text { tab.texts(css("#workbench p.headline")).join("") }

@@ -1,4 +1,5 @@
 import test_tabs { BrowserTab, css, open_tab, wait }
+import ../stage/pictures { drawn }
 
 with test_tabs
 
@@ -31,7 +32,13 @@ fn flip(tab: BrowserTab, chapter: Str, label: Str) {
   tab.click(css("#{chapter} .switches label", text: label))
 }
 
-fn top(tab: BrowserTab, chapter: Str) -> Text { tab.texts(css("#{chapter} p.headline .name"))[0] }
+// The element that the headline puts on top. The picture has to agree.
+fn top(tab: BrowserTab, chapter: Str) -> Text {
+  names = tab.texts(css("#{chapter} p.headline .name"))
+  order = drawn(tab, "#{chapter}").words().map(name => ".{name}")
+  expect order.filter(name => names.has(name)) == names.reversed()
+  names[0]
+}
 
 test "ties: a number or a later place wins, and equal numbers tie again" {
   tab = open_tab("/")

@@ -1,4 +1,5 @@
 import test_tabs { css, open_tab }
+import ../stage/pictures { drawn, labeled }
 
 with test_tabs
 
@@ -10,7 +11,8 @@ test "the score counts the predictions that the picture bears out" {
     name = tab.texts(choice)[0]
     other = tab.texts(css("#practice .choices button:last-child"))[0]
     tab.click(choice)
-    stack = tab.texts(css("#practice .label")).map(label => label.cut(' ').0)
+    expect labeled(tab, "#practice") == drawn(tab, "#practice")
+    stack = drawn(tab, "#practice").words().map(part => ".{part}")
     if (stack.find(name) else -1) > (stack.find(other) else -1) { hits += 1 }
     expect tab.texts(css(".score")) == ["{hits} of {round} right"]
     tab.click("Next puzzle")

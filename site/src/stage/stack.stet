@@ -20,6 +20,12 @@ pub data Group { key root: Part, top: Part, area: Area, nesting: Size }
 pub data Stack { layers: List<Layer>, groups: List<Group> }
 
 pub fn of(document: Document) -> Stack {
+  // The layers are the paint order.
+  claim result.layers.size == document.nodes.size
+  claim every place, layer in result.layers {
+    layer.part == document.nodes[paint.order(document)[place]].part
+  }
+
   order = paint.order(document)
   roots = order.filter(at => is_group(document, at))
   var stack = Stack { layers: [], groups: [] }, steps = 0.0

@@ -19,3 +19,22 @@ test "each layer floats well above the last, and all of them fit the picture" (s
   heights = of(sample(seed)).layers.map(layer => layer.height)
   expect every at in 1..heights.size { heights[at - 1] + 12.0 < heights[at] <= max_reach + 0.001 }
 }
+
+test "each sealed element's case holds just the elements that are inside it" (seed: u32) {
+  document = sample(seed)
+  stack = of(document)
+  parts = stack.layers.map(layer => layer.part)
+  var cases = 0
+  for at, node in document.nodes {
+    later = document.nodes[at + 1..]
+    inside = later[..later.find_where(other => other.depth <= node.depth) else later.size]
+    if inside.is_empty() or not node.style.is_sealed() { continue }
+
+    cases += 1
+    group = stack.groups.first_where(group => group.root == node.part) else panic("it has no case")
+    held = parts[(parts.find(group.root) else 0) + 1..=parts.find(group.top) else 0]
+    expect held.size == inside.size and inside.all(member => held.has(member.part))
+  }
+
+  expect stack.groups.size == cases
+}

@@ -1,0 +1,77 @@
+import test_tabs { BrowserTab, css, open_tab, wait }
+import ./pictures { drawn, labeled }
+import ../bench/link
+import ../bench/state { Setup }
+import ../model/paint
+import ../model/samples { sample }
+
+with test_tabs
+
+fn visit(tab: BrowserTab, document: Document) {
+  tab.visit("/{link.query_for(Setup { document, pair: (:menu, :banner) })}")
+}
+
+// Each layer's pane is higher on the screen than the one that's drawn before it.
+fn rises(tab: BrowserTab, scope: Str) -> Bool {
+  panes = tab.bounding_boxes(css("{scope} .sheet"))
+  panes.size > 1 and every at in 1..panes.size { panes[at].y < panes[at - 1].y - 5.0 }
+}
+
+test "each chapter's picture is drawn in the order that was worked out by hand" {
+  tab = open_tab("/")
+  expect drawn(tab, ".opening") == "body main card header nav menu banner"
+  for (chapter, order) in [
+    ("#ties", "body main card header menu banner"),
+    ("#position", "body header main banner card menu"),
+    ("#seal", "body main card header menu banner"),
+    ("#versions", "body banner sticker header menu"),
+    ("#negative", "body header main card glow"),
+    ("#moving", "body header main card tooltip banner"),
+  ] {
+    tab.click(css("{chapter} .choices button:first-child"))
+    expect drawn(tab, chapter) == order and labeled(tab, chapter) == order
+  }
+}
+
+test "random pages are drawn, stacked, labeled, described and listed in paint order" {
+  set_time_limit(3m)
+  tab = open_tab("/")
+  tab.set_reduced_motion(true)
+  for seed in 100..112 {
+    document = sample(u32(seed))
+    visit(tab, document)
+    wait(100ms)
+    parts = paint.order(document).map(at => document.nodes[at].part)
+    names = parts.map(part => part.name)
+    expect drawn(tab, "#workbench") == names.join(" ") and rises(tab, "#workbench")
+    expect labeled(tab, "#workbench") == names.join(" ")
+    expect tab.attribute(css("#workbench .stage > svg"), "aria-label")
+      == "A mock page. From the top down: {names.reversed().join(", ")}."
+    expect tab.texts(css(".paint-order button")) == parts.map(part => part.selector())
+  }
+}
+
+test "after a change, the layers glide into their new order" {
+  tab = open_tab("/")
+  tab.click("backdrop-filter")
+  wait(2s)
+  expect drawn(tab, "#workbench")
+    == "body main header nav glow card tooltip banner sticker chat menu"
+  expect rises(tab, "#workbench")
+}
+
+// Otherwise the words and the side effects would be about overlaps that aren't in the picture.
+test "face on, each element is drawn in the box that the model gives it" {
+  tab = open_tab("/")
+  tab.type(css("#workbench .tilt input"), "0")
+  wait(2s)
+  page = tab.bounding_box(css("#workbench .art.part-body .box"))
+  scale = page.width / F64(Part.body.width)
+  for part in Part.all {
+    box = tab.bounding_box(css("#workbench .art.part-{part.name} .box"))
+    seen = [box.x - page.x, box.y - page.y, box.width, box.height]
+    for at, length in [part.left, part.top, part.width, part.height] {
+      expect (seen[at] / scale - F64(length)).abs() < 1.5
+    }
+  }
+}
