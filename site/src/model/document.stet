@@ -21,6 +21,7 @@ pub fn Change.part(self) -> Part {
 
 pub type Document { pub readonly nodes: List<Node> }
   claim is_tree(@nodes)
+  claim @nodes.size <= Part.all.size and every at, node in @nodes { node.depth <= at }
 
 // There's one root, which is the unstyled body. No line skips a level, and no element comes twice.
 fn is_tree(nodes: [Node]) -> Bool {
@@ -33,12 +34,22 @@ fn is_tree(nodes: [Node]) -> Bool {
 }
 
 pub fn Document.of(take nodes: List<Node>) -> Document? {
-  if is_tree(nodes) { Document { nodes } } else { none }
+  claim if is_tree(old nodes) { result?.nodes == old nodes } else { result is none }
+  claim never panics
+
+  if not is_tree(nodes) { return none }
+  proof pigeonhole_in_range(nodes, node => Int(node.part), 0, Part.all.size)
+  Document { nodes }
 }
 
 pub fn Document.parts(self) -> List<Part> { @nodes.map(node => node.part) }
 
-pub fn Document.find(self, part: Part) -> Size? { @nodes.find_where(node => node.part == part) }
+pub fn Document.find(self, part: Part) -> Size? {
+  claim if result is some(at) { at < @nodes.size and @nodes[at].part == part }
+  claim every at, node in @nodes { (node.part == part) == (result == at) }
+
+  @nodes.find_where(node => node.part == part)
+}
 
 pub fn Document.style_of(self, part: Part) -> Style? { @nodes[try @find(part)].style }
 
@@ -56,7 +67,9 @@ pub fn Document.parent(self, at: Size) -> Size {
 pub fn Document.is_within(self, at: Size, ancestor: Size) -> Bool {
   require at < @nodes.size
   decreases at
-  claim if result { ancestor <= at }
+  // It's just what the indentation shows.
+  claim result == (ancestor <= at
+    and every line in ancestor + 1..=at { @nodes[line].depth > @nodes[ancestor].depth })
 
   at == ancestor or (at > 0 and @is_within(@parent(at), ancestor))
 }
@@ -70,6 +83,9 @@ pub fn Document.lineage(self, parts: [Part]) -> List<Size> {
 // The document with one change made. It's none if the change names an element that isn't there,
 // changes the body, or would put an element inside itself.
 pub fn Document.after(self, change: Change) -> Document? {
+  claim never panics
+  claim terminates
+
   at = try @find(change.part())
   if at == 0 { return none }
 
@@ -86,6 +102,14 @@ pub fn Document.after(self, change: Change) -> Document? {
 
 // The index after an element's last descendant.
 fn Document.end_of(self, at: Size) -> Size {
+  require at < @nodes.size
+  claim at < result <= @nodes.size
+  claim every line in at + 1..result { @nodes[line].depth > @nodes[at].depth }
+  claim result == @nodes.size or @nodes[result].depth <= @nodes[at].depth
+  claim every other in 0..@nodes.size { @is_within(other, at) == (at <= other < result) }
+  claim never panics
+  claim terminates
+
   var end = at + 1
   while end < @nodes.size and @nodes[end].depth > @nodes[at].depth { end += 1 }
   end
