@@ -1,7 +1,10 @@
 // A mock page's tree. It's kept as a list in document order, like the lines of indented HTML, so
 // an element's index is its place in the document.
+import ./changes
 import ./part { Part }
 import ./style { Effect, Position, Style, ZIndex }
+
+part document_proofs
 
 pub data Node { depth: u8, part: Part, style: Style = Style {} }
 
@@ -67,9 +70,11 @@ pub fn Document.parent(self, at: Size) -> Size {
 pub fn Document.is_within(self, at: Size, ancestor: Size) -> Bool {
   require at < @nodes.size
   decreases at
+
   // It's just what the indentation shows.
-  claim result == (ancestor <= at
-    and every line in ancestor + 1..=at { @nodes[line].depth > @nodes[ancestor].depth })
+  claim result
+    == (ancestor <= at
+      and every line in ancestor + 1..=at { @nodes[line].depth > @nodes[ancestor].depth })
 
   at == ancestor or (at > 0 and @is_within(@parent(at), ancestor))
 }
@@ -83,6 +88,10 @@ pub fn Document.lineage(self, parts: [Part]) -> List<Size> {
 // The document with one change made. It's none if the change names an element that isn't there,
 // changes the body, or would put an element inside itself.
 pub fn Document.after(self, change: Change) -> Document? {
+  claim (result is not none) == changes.can_make(self, change)
+  claim if result is some(changed) { changes.restyles_as_named(self, change, changed) }
+  claim if result is some(changed) { changes.reparents_as_named(self, change, changed) }
+  claim if result is some(changed) { changes.reorders_as_named(self, change, changed) }
   claim never panics
   claim terminates
 
@@ -95,6 +104,17 @@ pub fn Document.after(self, change: Change) -> Document? {
     :set_z_index(_, z_index) => nodes[at].style.z_index = z_index
     :set_effect(_, effect, is_on) => nodes[at].style.set_effect(effect, is_on)
     :move(_, parent, before) => nodes = try @moved(at, try @find(parent), before)
+  }
+
+  proof {
+    if change is :move(_, parent, before) {
+      splice = splice_for(self, at, @find(parent) else 0, before)
+      splicing_makes_a_tree(self, splice, nodes)
+      if Document.of(nodes) is some(changed) { move_is_as_named(self, change, splice, changed) }
+    } else {
+      prove is_tree(nodes)
+      if Document.of(nodes) is some(changed) { restyling_is_as_named(self, change, at, changed) }
+    }
   }
 
   Document.of(nodes)
@@ -117,6 +137,14 @@ fn Document.end_of(self, at: Size) -> Size {
 
 // The element goes into `parent` with all that it holds, just ahead of `before` or else last.
 fn Document.moved(self, start: Size, parent: Size, before: Part?) -> List<Node>? {
+  require 0 < start < @nodes.size, parent < @nodes.size
+  claim (result is none)
+    == (@is_within(parent, start)
+      or (before is some(sibling) and changes.parent_of(self, sibling) != @nodes[parent].part))
+  claim if result is some(nodes) { splice_for(self, start, parent, before).gives(self, nodes) }
+  claim never panics
+  claim terminates
+
   end = @end_of(start)
   if start <= parent < end { return none }
 

@@ -1,5 +1,5 @@
 import ./notation { literal }
-import ./samples { sample }
+import ./samples { sample, small_sample }
 
 const shop = literal("0.body 1.header 2.nav 3.menu.absolute 1.main 2.banner 2.card")
 
@@ -53,5 +53,61 @@ test "a move gives one element a new parent, and loses nothing" (
     expect document.style_of(other) == before.style_of(other)
     expect parent_of(document, other)
       == if other == part { some(parent) } else { parent_of(before, other) }
+  }
+}
+
+// A page as the DOM keeps it: each element's children, in order.
+fn children_in(document: Document) -> Map<Part, List<Part>> {
+  var children = Map<Part, List<Part>>(), open = List<Part>()
+  for node in document.nodes {
+    open.truncate(node.depth)
+    if open.last() is some(parent) { children.get_or_insert(parent, []).push(node.part) }
+    open.push(node.part)
+  }
+
+  children
+}
+
+// What the DOM's insertBefore does, or none where it would throw.
+fn insert_before(document: Document, part: Part, parent: Part, next: Part?) -> List<Node>? {
+  if document.find(part) is none or document.find(parent) is none { return none }
+
+  var children = children_in(document)
+  if outline(document, children, part, 0).any(node => node.part == parent) { return none }
+  if next is some(sibling) and not children.get_or_insert(parent, []).has(sibling) { return none }
+  if next == part { return document.nodes }
+
+  for _, edit siblings in children { siblings.retain(other => other != part) }
+  edit siblings = children.get_or_insert(parent, [])
+  siblings.insert(siblings.find_where(other => other == next) else siblings.size, part)
+  outline(document, children, :body, 0)
+}
+
+fn outline(
+  document: Document,
+  children: Map<Part, List<Part>>,
+  part: Part,
+  depth: u8,
+) -> List<Node> {
+  var nodes: List<Node> = [Node { depth, part, style: document.style_of(part) else Style {} }]
+  for child in children.get(part) else [] {
+    nodes.extend(outline(document, children, child, depth + 1))
+  }
+
+  nodes
+}
+
+test "every move, to the end or to just before a sibling, is the DOM's insertBefore" (
+  seed: u32,
+  part: Part,
+) {
+  places: List<Part?> = [none] + Part.all.map(sibling => some(sibling))
+  for document in [sample(seed), small_sample(seed)] {
+    for parent in Part.all {
+      for next in places {
+        expect document.after(:move(part, parent, next))?.nodes
+          == insert_before(document, part, parent, next)
+      }
+    }
   }
 }

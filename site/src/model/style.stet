@@ -62,6 +62,11 @@ pub fn Style.level(self) -> Level {
 pub fn Style.ignores_z_index(self) -> Bool { @position == :static and @z_index is not none }
 
 pub fn Style.set_effect(edit self, effect: Effect, is_on: Bool) {
+  claim self == Style { ..old self, effects: @effects }
+  claim every other: Effect {
+    @effects.has(other) == if other == effect { is_on } else { old @effects.has(other) }
+  }
+
   // Keeping one order means that styles with the same effects are equal.
   @effects = Effect.all.filter(other => if other == effect { is_on } else { @effects.has(other) })
 }
