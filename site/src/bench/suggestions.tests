@@ -15,6 +15,14 @@ test "the hidden menu's fixes are listed, gentlest first" {
   ]
 }
 
+test "a fix that lowers a group owns up to all that rises over it" {
+  tab = open_tab(
+    "/?page=0.body+1.glow.absolute+1.banner.relative+1.card.transform+2.tooltip&compare=banner.tooltip"
+  )
+  expect tab.texts(css(".suggestions li"))
+    .has("Remove transform from .card Also puts .glow over .card and .tooltip.")
+}
+
 test "every fix that's shown puts the menu on top when it's clicked" {
   tab = open_tab("/")
   tab.click("Show 5 more")

@@ -1,6 +1,7 @@
 // Single changes that put one element on top of another. They're found by trying them.
 import ./document { Change, Document }
 import ./paint { covers }
+import ./paint_proofs
 import ./part { Part }
 import ./style { Effect, Position, ZIndex }
 
@@ -13,32 +14,58 @@ pub data Fix { change: Change, side_effects: List<Covering> }
 pub fn to_lift(document: Document, chosen: Part, other: Part) -> List<Fix> {
   // Every suggested fix really puts the chosen element on top.
   claim every fix in result { lifts(document, fix.change, chosen, other) }
+  claim every fix in result { owns_up(document, fix, chosen, other) }
 
-  var working = List<Fix>()
-  for change in candidates(document, chosen, other) {
-    invariant every fix in working { lifts(document, fix.change, chosen, other) }
-
-    changed = document.after(change) else continue
-    if not covers(changed, chosen, other) { continue }
-    side_effects =
-      swaps(document, changed).filter(swap => swap != Covering { upper: chosen, lower: other })
-    working.push(Fix { change, side_effects })
-  }
-
-  working.sort_by(fix => upheaval(fix, chosen))
-
-  var best = List<Fix>()
-  for fix in working {
-    invariant every kept in best { lifts(document, kept.change, chosen, other) }
-
-    if not best.any(kept => are_alike(kept.change, fix.change)) { best.push(fix) }
-  }
-
-  best
+  first_of_each_kind(all_that_work(document, chosen, other).sorted_by(fix => upheaval(fix, chosen)))
 }
 
 spec fn lifts(document: Document, change: Change, chosen: Part, other: Part) -> Bool {
   document.after(change) is some(changed) and covers(changed, chosen, other)
+}
+
+// The fix lists every other overlapping pair that it turns over, and no pair besides.
+spec fn owns_up(document: Document, fix: Fix, chosen: Part, other: Part) -> Bool {
+  document.after(fix.change) is some(changed) and every swap: Covering {
+    fix.side_effects.has(swap)
+      == (turns_over(document, changed, swap) and (swap.upper, swap.lower) != (chosen, other))
+  }
+}
+
+spec fn turns_over(before: Document, after: Document, swap: Covering) -> Bool {
+  swap.upper.overlap(swap.lower) is not none
+    and covers(before, swap.lower, swap.upper)
+    and covers(after, swap.upper, swap.lower)
+}
+
+fn all_that_work(document: Document, chosen: Part, other: Part) -> List<Fix> {
+  claim every fix in result { lifts(document, fix.change, chosen, other) }
+  claim every fix in result { owns_up(document, fix, chosen, other) }
+
+  candidates(document, chosen, other).filter_map(change => attempt(document, change, chosen, other))
+}
+
+fn attempt(document: Document, change: Change, chosen: Part, other: Part) -> Fix? {
+  claim (result is not none) == lifts(document, change, chosen, other)
+  claim if result is some(fix) {
+    fix.change == change and owns_up(document, fix, chosen, other)
+  }
+
+  changed = try document.after(change)
+  if not covers(changed, chosen, other) { return none }
+  side_effects =
+    swaps(document, changed).filter(swap => swap != Covering { upper: chosen, lower: other })
+  Fix { change, side_effects }
+}
+
+fn first_of_each_kind(fixes: [Fix]) -> List<Fix> {
+  claim every kept in result { fixes.has(kept) }
+
+  var best = List<Fix>()
+  for fix in fixes {
+    if not best.any(kept => are_alike(kept.change, fix.change)) { best.push(fix) }
+  }
+
+  best
 }
 
 // Sending the chosen element out to the body is an everyday fix, and any other move is a last
@@ -60,17 +87,28 @@ fn are_alike(a: Change, b: Change) -> Bool {
 }
 
 fn swaps(before: Document, after: Document) -> List<Covering> {
-  var found = List<Covering>()
-  for upper in before.parts() {
-    for lower in before.parts() {
-      if upper.overlap(lower) is none { continue }
-      if covers(after, upper, lower) and not covers(before, upper, lower) {
-        found.push(Covering { upper, lower })
-      }
-    }
+  proved require every part: Part { (before.find(part) is none) == (after.find(part) is none) }
+  claim every swap: Covering { result.has(swap) == turns_over(before, after, swap) }
+
+  parts = before.parts()
+  pairs = parts.flat_map(upper => parts.map(lower => Covering { upper, lower }))
+  prove every swap: Covering {
+    if parts.has(swap.upper) and parts.has(swap.lower) { pairs.has(swap) }
   }
 
-  found
+  prove every swap: Covering {
+    turns_over(before, after, swap)
+      == (swap.upper.overlap(swap.lower) is not none and rises(before, after, swap))
+  } by {
+    paint_proofs.one_covers(before, swap.upper, swap.lower)
+    paint_proofs.one_covers(after, swap.upper, swap.lower)
+  }
+
+  pairs.filter(swap => swap.upper.overlap(swap.lower) is not none and rises(before, after, swap))
+}
+
+fn rises(before: Document, after: Document, swap: Covering) -> Bool {
+  covers(after, swap.upper, swap.lower) and not covers(before, swap.upper, swap.lower)
 }
 
 // Only the two elements and their ancestors have any say. The plainer changes come first, and win

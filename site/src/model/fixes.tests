@@ -53,8 +53,47 @@ test "each fix puts the element later in the paint order" (seed: u32, chosen: Pa
   document = sample(seed)
   for fix in to_lift(document, chosen, other) {
     changed = document.after(fix.change) else panic("a fix can be made")
-    stack = paint.order(changed).map(at => changed.nodes[at].part)
+    stack = painted(changed)
     expect (stack.find(chosen) else -1) > (stack.find(other) else stack.size)
+  }
+}
+
+fn painted(document: Document) -> List<Part> {
+  paint.order(document).map(at => document.nodes[at].part)
+}
+
+// Every pair of boxes that overlap, as read from the picture. The body lies under them all, and no
+// change turns that over.
+const overlapping: List<(Part, Part)> = [
+  (:header, :nav), (:header, :menu), (:menu, :main), (:menu, :banner), (:menu, :sticker),
+  (:menu, :glow), (:menu, :chat), (:main, :banner), (:main, :sticker), (:main, :card),
+  (:main, :glow), (:main, :tooltip), (:main, :chat), (:banner, :sticker), (:banner, :tooltip),
+  (:card, :glow), (:card, :tooltip), (:glow, :tooltip),
+]
+
+// The other overlapping pairs that one paint order has the other way round from another.
+fn turned_over(before: [Part], after: [Part], chosen: Part, other: Part) -> List<Covering> {
+  var found = List<Covering>()
+  for place, upper in after {
+    for lower in after[..place] {
+      if (upper, lower) == (chosen, other) { continue }
+      if not overlapping.has((upper, lower)) and not overlapping.has((lower, upper)) { continue }
+      if (before.find(upper) else 0) < (before.find(lower) else 0) {
+        found.push(Covering { upper, lower })
+      }
+    }
+  }
+
+  found
+}
+
+test "a fix lists each overlap that it turns over, once" (seed: u32, chosen: Part, other: Part) {
+  document = sample(seed)
+  for fix in to_lift(document, chosen, other) {
+    changed = document.after(fix.change) else panic("a fix can be made")
+    expected = turned_over(painted(document), painted(changed), chosen, other)
+    expect fix.side_effects.size == expected.size
+    expect expected.all(swap => fix.side_effects.has(swap))
   }
 }
 

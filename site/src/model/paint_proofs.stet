@@ -1,6 +1,7 @@
 // What's always true of the paint order. None of this runs.
 import ./document { Document }
 import ./paint { covers, host, is_sealed, is_under, level, nearest_host, order }
+import ./part { Part }
 
 // Nothing from outside a sealed group lands between two of its members.
 pub proof fn groups_stay_together(
@@ -156,6 +157,19 @@ pub proof fn covering_is_coming_later(document: Document, a: Size, b: Size) {
   claim covers(document, document.nodes[stack[a]].part, document.nodes[stack[b]].part) == (a > b)
 
   one_is_under(document, stack[a], stack[b])
+}
+
+// Of two different elements that are both there, exactly one covers the other.
+pub proof fn one_covers(document: Document, a: Part, b: Part) {
+  claim covers(document, a, b)
+    == (a != b
+      and document.find(a) is not none
+      and document.find(b) is not none
+      and not covers(document, b, a))
+
+  if document.find(a) is some(first) and document.find(b) is some(second) {
+    one_is_under(document, first, second)
+  }
 }
 
 // An element that has a level of its own is hosted by a sealed ancestor, with no other in between.

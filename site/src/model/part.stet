@@ -3,7 +3,20 @@
 
 pub data Area { left: Int, top: Int, width: Int, height: Int }
 
+spec fn Area.has(self, x: Int, y: Int) -> Bool {
+  @left <= x < @left + @width and @top <= y < @top + @height
+}
+
 pub fn Area.overlap(self, other: Area) -> Area? {
+  // It's the points that are in both, and it's none if there aren't any.
+  claim every x: Int {
+    every y: Int {
+      (result is some(both) and both.has(x, y)) == (@has(x, y) and other.has(x, y))
+    }
+  }
+
+  claim if result is some(both) { both.has(both.left, both.top) }
+
   (left, top) = (max(@left, other.left), max(@top, other.top))
   right = min(@left + @width, other.left + other.width)
   bottom = min(@top + @height, other.top + other.height)
