@@ -1,5 +1,5 @@
 import ./notation { literal }
-import ./samples { sample }
+import ./samples { sample, small_sample }
 
 const sealed_header = literal("0.body 1.header.opacity 2.menu.absolute.z9999 1.banner.relative.z1")
 
@@ -97,23 +97,74 @@ test "a fix lists each overlap that it turns over, once" (seed: u32, chosen: Par
   }
 }
 
-test "whatever single change works, one like it is suggested" (
-  seed: u32,
-  chosen: Part,
-  other: Part,
-) {
-  document = sample(seed)
-  if covers(document, chosen, other) { return }
+// What a reader would call the idea behind a change. It's not worked out by `are_alike`.
+fn idea(change: Change) -> Text {
+  match change {
+    :set_position(part, _) => "position {part.name}"
+    :set_z_index(part, _) => "renumber {part.name}"
+    :set_effect(part, _, true) => "seal {part.name}"
+    :set_effect(part, effect, false) => "take {effect.name} off {part.name}"
+    :move(part, _, _) => "move {part.name}"
+  }
+}
 
-  fixes = to_lift(document, chosen, other)
+// Whether it's a last resort, and how many overlaps it turns over in favor of some other element.
+fn cost(document: Document, change: Change, chosen: Part, other: Part) -> (Bool, Size) {
+  changed = document.after(change) else panic("the change can be made")
+  is_last_resort = match change {
+    :move(part, :body, _) => part != chosen
+    :move(..) => true
+    else => false
+  }
+
+  swaps = turned_over(painted(document), painted(changed), chosen, other)
+  (is_last_resort, swaps.count(swap => swap.upper != chosen))
+}
+
+// Holds the suggestions up against every change that there is.
+fn expect_the_best_of_each_idea(document: Document, chosen: Part, other: Part) {
+  var least = Map<Text, (Bool, Size)>()
   for change in every_change(document) {
     changed = document.after(change) else continue
-    if covers(changed, chosen, other) { expect fixes.any(fix => are_alike(fix.change, change)) }
+    if not covers(changed, chosen, other) { continue }
+    price = cost(document, change, chosen, other)
+    least[idea(change)] = if least.get(idea(change)) is some(known) and known < price {
+      known
+    } else {
+      price
+    }
+  }
+
+  suggested = to_lift(document, chosen, other).map(fix => fix.change)
+  expect suggested.map(idea).sorted() == least.keys().sorted()
+  costs = suggested.map(change => cost(document, change, chosen, other))
+  expect costs == costs.sorted()
+  for at, change in suggested { expect least.get(idea(change)) == costs[at] }
+}
+
+test "whatever single change works, the gentlest like it is suggested, once and in order" (
+  seed: u32,
+  a: Part,
+  b: Part,
+) {
+  document = sample(seed)
+  (chosen, other) = if covers(document, a, b) { (b, a) } else { (a, b) }
+  expect_the_best_of_each_idea(document, chosen, other)
+}
+
+test "that holds for every pair on a small page too" (seed: u32) {
+  document = small_sample(seed)
+  stack = painted(document)
+  for place, other in stack {
+    for chosen in stack[..place] { expect_the_best_of_each_idea(document, chosen, other) }
   }
 }
 
 fn every_change(document: Document) -> List<Change> {
-  z_indexes: List<ZIndex?> = [none, -2_147_483_648, -50, -2, -1, 0, 1, 2, 50, 2_147_483_647]
+  z_indexes: List<ZIndex?> = [
+    none, -2_147_483_648, -2_147_483_647, -50, -3, -2, -1, 0, 1, 2, 3, 50, 2_147_483_646,
+    2_147_483_647,
+  ]
   var changes = List<Change>()
   for part in Part.all {
     for z_index in z_indexes { changes.push(:set_z_index(part, z_index)) }
