@@ -81,6 +81,12 @@ pub fn Document.is_within(self, at: Size, ancestor: Size) -> Bool {
 
 // The indexes of some elements and of all their ancestors, in document order.
 pub fn Document.lineage(self, parts: [Part]) -> List<Size> {
+  claim every at: Size {
+    result.has(at)
+      == (at < @nodes.size
+        and any part in parts { @find(part) is some(end) and @is_within(end, at) })
+  }
+
   ends = parts.filter_map(part => @find(part))
   List.filled_by(@nodes.size, at => Size(at)).filter(at => ends.any(end => @is_within(end, at)))
 }

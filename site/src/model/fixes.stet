@@ -1,9 +1,13 @@
 // Single changes that put one element on top of another. They're found by trying them.
-import ./document { Change, Document }
+import ./changes { can_make, precedes }
+import ./document { Change, Document, Node }
+import ./likeness
 import ./paint { covers }
 import ./paint_proofs
 import ./part { Part }
 import ./style { Effect, Position, ZIndex }
+
+part fixes_proofs
 
 pub data Covering { upper: Part, lower: Part }
 
@@ -16,11 +20,40 @@ pub fn to_lift(document: Document, chosen: Part, other: Part) -> List<Fix> {
   claim every fix in result { lifts(document, fix.change, chosen, other) }
   claim every fix in result { owns_up(document, fix, chosen, other) }
 
+  // Whatever single change would do that, just one fix of its kind is suggested.
+  claim if not covers(document, chosen, other) { misses_none(document, result, chosen, other) }
+  claim result.all_distinct(fix => kind_of(fix.change))
+
   first_of_each_kind(all_that_work(document, chosen, other).sorted_by(fix => upheaval(fix, chosen)))
 }
 
 spec fn lifts(document: Document, change: Change, chosen: Part, other: Part) -> Bool {
   document.after(change) is some(changed) and covers(changed, chosen, other)
+}
+
+spec fn misses_none(document: Document, fixes: [Fix], chosen: Part, other: Part) -> Bool {
+  every change: Change {
+    if lifts(document, change, chosen, other) {
+      any fix in fixes { kind_of(fix.change) == kind_of(change) }
+    }
+  }
+}
+
+type Kind =
+  | reposition(Part)
+  | renumber(Part)
+  | seal(Part)
+  | remove_effect(Part, Effect)
+  | move(Part)
+
+spec fn kind_of(change: Change) -> Kind {
+  match change {
+    :set_position(part, _) => :reposition(part)
+    :set_z_index(part, _) => :renumber(part)
+    :set_effect(part, _, true) => :seal(part)
+    :set_effect(part, effect, false) => :remove_effect(part, effect)
+    :move(part, _, _) => :move(part)
+  }
 }
 
 // The fix lists every other overlapping pair that it turns over, and no pair besides.
@@ -40,8 +73,22 @@ spec fn turns_over(before: Document, after: Document, swap: Covering) -> Bool {
 fn all_that_work(document: Document, chosen: Part, other: Part) -> List<Fix> {
   claim every fix in result { lifts(document, fix.change, chosen, other) }
   claim every fix in result { owns_up(document, fix, chosen, other) }
+  claim if not covers(document, chosen, other) { misses_none(document, result, chosen, other) }
 
-  candidates(document, chosen, other).filter_map(change => attempt(document, change, chosen, other))
+  tries = candidates(document, chosen, other)
+  working = tries.filter_map(change => attempt(document, change, chosen, other))
+  prove every change: Change {
+    if lifts(document, change, chosen, other) and not covers(document, chosen, other) {
+      any fix in working { kind_of(fix.change) == kind_of(change) }
+    }
+  } by {
+    stand_ins_work(document, change, chosen, other)
+    prove tries.has(stand_in(document, change))
+    prove attempt(document, stand_in(document, change), chosen, other) is some(fix)
+      and working.has(fix)
+  }
+
+  working
 }
 
 fn attempt(document: Document, change: Change, chosen: Part, other: Part) -> Fix? {
@@ -59,6 +106,11 @@ fn attempt(document: Document, change: Change, chosen: Part, other: Part) -> Fix
 
 fn first_of_each_kind(fixes: [Fix]) -> List<Fix> {
   claim every kept in result { fixes.has(kept) }
+  claim every fix in fixes {
+    any kept in result { kind_of(kept.change) == kind_of(fix.change) }
+  }
+
+  claim result.all_distinct(fix => kind_of(fix.change))
 
   var best = List<Fix>()
   for fix in fixes {
@@ -77,6 +129,8 @@ fn upheaval(fix: Fix, chosen: Part) -> (Bool, Size) {
 
 // Whether two changes are versions of one idea, such as two numbers for the same z-index.
 fn are_alike(a: Change, b: Change) -> Bool {
+  claim result == (kind_of(a) == kind_of(b))
+
   a.part() == b.part() and match (a, b) {
     (:set_position(..), :set_position(..))
       | (:set_z_index(..), :set_z_index(..))
@@ -114,18 +168,53 @@ fn rises(before: Document, after: Document, swap: Covering) -> Bool {
 // Only the two elements and their ancestors have any say. The plainer changes come first, and win
 // when fixes are equally gentle.
 fn candidates(document: Document, chosen: Part, other: Part) -> List<Change> {
+  claim every change: Change {
+    if is_candidate(document, change, chosen, other) { result.has(change) }
+  }
+
   suspects = document.lineage([chosen]).reversed() + document.lineage([other]).reversed()
   parts = suspects.filter(at => at > 0).map(at => document.nodes[at].part)
   numbers = telling_numbers(document)
-  parts.flat_map(part => restylings(part, numbers)) + parts.flat_map(part => moves(document, part))
+  restyled = parts.flat_map(part => restylings(part, numbers))
+  moved = parts.flat_map(part => moves(document, part))
+  prove every change: Change {
+    if is_candidate(document, change, chosen, other) { restyled.has(change) or moved.has(change) }
+  } by {
+    prove document.find(change.part()) is some(at) and at > 0 and suspects.has(at)
+    prove parts.has(change.part())
+    prove if change is :move(..) {
+      moves(document, change.part()).has(change)
+    } else {
+      restylings(change.part(), numbers).has(change)
+    }
+  }
+
+  restyled + moved
 }
 
 // Any other z-index sorts among the page's numbers just as one of these does.
 fn telling_numbers(document: Document) -> List<ZIndex> {
+  claim every number: ZIndex {
+    if is_telling(document, number) { result.has(number) }
+  }
+
   var numbers = List<ZIndex>()
-  for used in document.nodes.map(node => node.style.z_index else 0) {
-    for step in [-1, 0, 1] {
-      if ZIndex.of(used + step) is some(number) and not numbers.has(number) { numbers.push(number) }
+  for at, node in document.nodes {
+    invariant every seen in 0..at {
+      every number: ZIndex {
+        if is_near(document.nodes[seen], number) { numbers.has(number) }
+      }
+    }
+
+    used = node.style.z_index else 0
+    spec earlier = numbers
+    for near in used - 1..used + 2 {
+      invariant every number in earlier { numbers.has(number) }
+      invariant every number: ZIndex {
+        if used - 1 <= number < near { numbers.has(number) }
+      }
+
+      if ZIndex.of(near) is some(number) and not numbers.has(number) { numbers.push(number) }
     }
   }
 
@@ -133,6 +222,11 @@ fn telling_numbers(document: Document) -> List<ZIndex> {
 }
 
 fn restylings(part: Part, numbers: [ZIndex]) -> List<Change> {
+  claim every effect: Effect { result.has(:set_effect(part, effect, false)) }
+  claim every position: Position { result.has(:set_position(part, position)) }
+  claim every number in numbers { result.has(:set_z_index(part, number)) }
+  claim result.has(:set_z_index(part, none)) and result.has(:set_effect(part, :isolation, true))
+
   var changes = List<Change>()
   for effect in Effect.all { changes.push(:set_effect(part, effect, false)) }
   changes.push(:set_z_index(part, none))
@@ -145,6 +239,12 @@ fn restylings(part: Part, numbers: [ZIndex]) -> List<Change> {
 }
 
 fn moves(document: Document, part: Part) -> List<Change> {
+  claim every parent: Part {
+    every next: Part? {
+      if can_make(document, :move(part, parent, next)) { result.has(:move(part, parent, next)) }
+    }
+  }
+
   var changes = document.parts().map(parent => Change.move(part, parent, none))
   for at in 1..document.nodes.size {
     changes.push(:move(part, document.nodes[document.parent(at)].part, document.nodes[at].part))
