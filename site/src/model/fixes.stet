@@ -23,6 +23,8 @@ pub fn to_lift(document: Document, chosen: Part, other: Part) -> List<Fix> {
   // Whatever single change would do that, just one fix of its kind is suggested.
   claim if not covers(document, chosen, other) { misses_none(document, result, chosen, other) }
   claim result.all_distinct(fix => kind_of(fix.change))
+  claim never panics except ["deep recursion"]
+  claim terminates
 
   first_of_each_kind(all_that_work(document, chosen, other).sorted_by(fix => upheaval(fix, chosen)))
 }

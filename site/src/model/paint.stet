@@ -57,14 +57,31 @@ pub fn level(document: Document, at: Size) -> Level {
 pub fn host(document: Document, at: Size) -> Size {
   require 0 < at < document.nodes.size
   claim result < at
+    and document.is_within(at, result)
+    and can_host(document, result, level(document, at) is :in_flow)
+  claim every nearer in result + 1..at {
+    if document.is_within(at, nearer) {
+      not can_host(document, nearer, level(document, at) is :in_flow)
+    }
+  }
 
   nearest_host(document, document.parent(at), level(document, at) is :in_flow)
+}
+
+spec fn can_host(document: Document, at: Size, is_guest_in_flow: Bool) -> Bool {
+  require at < document.nodes.size
+
+  is_sealed(document, at) or (is_guest_in_flow and document.nodes[at].style.position != :static)
 }
 
 pub fn nearest_host(document: Document, at: Size, is_in_flow: Bool) -> Size {
   require at < document.nodes.size
   decreases at
-  claim result <= at and (is_in_flow or is_sealed(document, result))
+  claim result <= at and document.is_within(at, result) and can_host(document, result, is_in_flow)
+  claim every nearer in result + 1..=at {
+    if document.is_within(at, nearer) { not can_host(document, nearer, is_in_flow) }
+  }
+
   claim never panics except ["deep recursion"]
 
   if is_sealed(document, at) or (is_in_flow and level(document, at) is not :in_flow) { return at }

@@ -26,6 +26,8 @@ pub fn between(document: Document, a: Part, b: Part) -> Verdict? {
     (pair == (a, b) or pair == (b, a)) and is_sound(document, verdict)
   }
 
+  claim if result is some(verdict) { trails_part_at_the_rivals(document, verdict) }
+
   (first, second) = (try document.find(a), try document.find(b))
   if first == second { return none }
 
@@ -63,6 +65,21 @@ spec fn is_sound(document: Document, verdict: Verdict) -> Bool {
     }
 }
 
+// The two trails run together as far as the arena, and the next step on each is its rival. If the
+// lower element is the arena, its trail ends there.
+spec fn trails_part_at_the_rivals(document: Document, verdict: Verdict) -> Bool {
+  Verdict { upper, lower, upper_rival, lower_rival, arena, reason } = verdict
+  if max(upper, max(lower, arena)) >= document.nodes.size { return false }
+  shared = trail(document, arena)
+  upper_rival != lower_rival
+    and (shared + [upper_rival]).is_prefix_of(trail(document, upper))
+    and if reason == :hosted {
+      lower_rival == lower and trail(document, lower) == shared
+    } else {
+      (shared + [lower_rival]).is_prefix_of(trail(document, lower))
+    }
+}
+
 // Climbs from both elements until they share a host, or the lower one is the other's host.
 fn rivals(document: Document, lower: Size, upper: Size) -> (Size, Size) {
   proved require lower < document.nodes.size
@@ -70,6 +87,8 @@ fn rivals(document: Document, lower: Size, upper: Size) -> (Size, Size) {
     and is_under(document, lower, upper)
   decreases lower + upper
   claim document.is_within(lower, result.0) and document.is_within(upper, result.1)
+  claim trail(document, result.0).is_prefix_of(trail(document, lower))
+  claim trail(document, result.1).is_prefix_of(trail(document, upper))
   claim result.1 > 0 and host(document, result.1) <= host(document, upper)
   claim (result.0 == lower and host(document, result.1) == lower)
     or (result.0 > 0
@@ -87,5 +106,19 @@ fn rivals(document: Document, lower: Size, upper: Size) -> (Size, Size) {
 
 // The hosts that an element is painted with, from the body down to the element itself.
 pub fn trail(document: Document, at: Size) -> List<Size> {
+  require at < document.nodes.size
+  decreases at
+  claim 0 < result.size <= at + 1 and result[0] == 0 and result.last() == at
+  claim every step in result { step <= at and document.is_within(at, step) }
+  claim every step in 1..result.size {
+    result[step] > 0 and host(document, result[step]) == result[step - 1]
+  }
+
+  claim never panics except ["deep recursion"]
+
+  proof {
+    if at > 0 { paint_proofs.hosts_are_ancestors(document, at) }
+  }
+
   if at == 0 { [0] } else { trail(document, host(document, at)) + [at] }
 }
