@@ -10,8 +10,10 @@ pub view SecondOpinion(mock: Document) {
 
   <div class="second-opinion" role="status" tabindex="-1">
     if @answer is some(parts) {
-      if parts == paint.order(mock).map(at => mock.nodes[at].part) {
-        <p class="success">"Your browser stacked real elements in exactly this order."</p>
+      if agrees(mock, parts) {
+        <p class="success" data-seen={parts.map(part => part.name).join(" ")}>
+          "Your browser stacked real elements in exactly this order."
+        </p>
       } else {
         <p class="danger">
           "Your browser disagrees. It says: {parts.map(part => part.selector()).join(", ")}."
@@ -21,6 +23,10 @@ pub view SecondOpinion(mock: Document) {
       <button class="small" on.click={@answer = ask_browser(mock)}>"Check with my browser"</button>
     }
   </div>
+}
+
+fn agrees(mock: Document, seen: [Part]) -> Bool {
+  seen == paint.order(mock).map(at => mock.nodes[at].part)
 }
 
 // The elements are piled up unseen in a corner of the window. The browser lists what's under a

@@ -1,11 +1,21 @@
-import test_tabs { css, open_tab }
+import test_tabs { BrowserTab, css, open_tab }
 import ./link
 import ./state { Setup }
+import ../model/notation { literal }
+import ../model/paint
 import ../model/samples { sample }
+import ../model/style { Effect }
 
 with test_tabs
 
 const agreement = "Your browser stacked real elements in exactly this order."
+
+// Has the browser stack the workbench's page, and returns the order that it saw.
+fn check(tab: BrowserTab) -> Text? {
+  tab.click("Check with my browser")
+  expect tab.texts(css(".second-opinion")) == [agreement]
+  tab.attribute(css(".second-opinion .success"), "data-seen")
+}
 
 test "the browser's answer lasts only until the page changes" {
   tab = open_tab("/")
@@ -19,9 +29,29 @@ test "Chromium stacks sixty random pages as the model does" {
   set_time_limit(4m)
   tab = open_tab("/")
   for seed in 0..60 {
-    tab.visit("/{link.query_for(Setup { document: sample(u32(seed)), pair: (:menu, :banner) })}")
+    document = sample(u32(seed))
+    tab.visit("/{link.query_for(Setup { document, pair: (:menu, :banner) })}")
     expect tab.is_enabled("Start over")
-    tab.click("Check with my browser")
-    expect tab.texts(css(".second-opinion")) == [agreement]
+    expect check(tab) == paint.order(document).map(at => document.nodes[at].part.name).join(" ")
   }
+}
+
+// A random page seldom hangs on one seal, so a value that seals nothing could get past those.
+test "in Chromium, each seal traps the menu by itself, and nothing else does" {
+  set_time_limit(2m)
+  tab = open_tab("/")
+  seals = Effect.all.map(effect => effect.name) + ["fixed", "sticky", "relative.z0", "absolute.z0"]
+  for style in seals + ["static", "z0", "relative", "absolute"] {
+    tab.visit(
+      "/?page=0.body+1.header.{style}+2.menu.absolute.z9+1.banner.relative.z1&compare=menu.banner"
+    )
+    expect check(tab)
+      == if seals.has(style) { "body header menu banner" } else { "body header banner menu" }
+  }
+}
+
+test "a browser that sees another order, or misses an element, doesn't agree" {
+  mock = literal("0.body 1.menu.absolute 1.banner")
+  expect agrees(mock, [:body, :banner, :menu])
+  expect not agrees(mock, [:body, :menu, :banner]) and not agrees(mock, [:body, :banner])
 }
