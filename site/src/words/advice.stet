@@ -37,14 +37,20 @@ test "each kind of change reads as something to do" {
   changes: List<Change> = [
     :set_position(:nav, :fixed),
     :set_z_index(:nav, none),
+    :set_z_index(:nav, -1),
     :set_effect(:nav, :isolation, true),
+    :set_effect(:nav, :will_change, false),
     :move(:nav, :main, :card),
+    :move(:nav, :main, none),
   ]
   expect changes.map(change => instruction(change).replace("`", "")) == [
     "Set position: fixed on .nav",
     "Remove z-index from .nav",
+    "Set z-index: -1 on .nav",
     "Add isolation: isolate to .nav",
+    "Remove will-change from .nav",
     "Move .nav to just before .card",
+    "Move .nav to the end of .main",
   ]
 }
 

@@ -1,4 +1,6 @@
 import ../model/notation { literal }
+import ../model/paint
+import ../model/samples { sample }
 import ../model/verdict
 
 fn told(text: Str, a: Part, b: Part) -> List<Text> {
@@ -50,4 +52,45 @@ test "an element that's painted with the other needs no contest" {
     == ".glow isn’t positioned, so it’s painted along with .card, just after it."
   expect told("0.body 1.card", :card, :body)[1]
     == "Everything is painted over body, which is the page itself."
+}
+
+test "negative numbers keep their sign, and a tie says which number it's at" {
+  page = "0.body 1.header.relative.z-3 2.menu.absolute.z-7 1.banner.relative.z-3"
+  expect told(page, :menu, :banner) == [
+    ".banner covers .menu.",
+    ".menu is sealed inside .header by z-index: -3, so its -7 counts for nothing out here.",
+    "On the page, .header and .banner both count as -3. The tie goes to .banner, which comes later in the HTML.",
+  ]
+}
+
+test "a static element that's sealed counts as auto, whatever its number" {
+  expect told("0.body 1.menu.z50.opacity 1.banner.relative.z1", :menu, :banner) == [
+    ".banner covers .menu.",
+    ".menu isn’t positioned, so its z-index is ignored.",
+    "On the page, .banner at 1 beats .menu at auto (0).",
+  ]
+}
+
+test "the headline starts with what's painted later, and the story ends with the rivals" (
+  seed: u32,
+) {
+  document = sample(seed)
+  names = document.nodes.map(node => name(node.part))
+  order = paint.order(document)
+  for place, upper in order {
+    for lower in order[..place] {
+      found = verdict.between(document, document.nodes[lower].part, document.nodes[upper].part)
+        else panic("two elements get a verdict")
+      expect headline(document, found).starts_with(names[upper])
+
+      (winner, loser) = (names[found.upper_rival], names[found.lower_rival])
+      ending = reasons(document, found).last() else ""
+      expect match found.reason {
+        :higher_level => ending.contains(", {winner} ") and ending.contains(" beats {loser} ")
+        :later_in_document =>
+          ending.contains(", {loser} and ") and ending.contains("goes to {winner}")
+        :hosted => ending.contains(loser)
+      }
+    }
+  }
 }

@@ -1,4 +1,6 @@
 import ../model/notation { literal }
+import ../model/paint { covers }
+import ../model/samples { sample }
 
 test "rules nest as their elements do, and bystanders are left out" {
   document =
@@ -17,4 +19,37 @@ test "rules nest as their elements do, and bystanders are left out" {
     "  z-index: 1;",
     "}",
   ]
+}
+
+// The page that a reader would take a listing to mean, going by its braces.
+fn read_back(css: Str) -> Document {
+  var text = "0.body", depth = 0
+  for line in css.lines() {
+    (start, value) = line.trim().replace(";", "").cut_text(": ")
+    if start == "}" {
+      depth -= 1
+    } else if start.strip_suffix(" \{") is some(selector) {
+      depth += 1
+      text.add(" {depth}{selector}")
+    } else {
+      text.add(match start {
+        "position" => ".{value else ""}"
+        "z-index" => ".z{value else ""}"
+        else => ".{start.replace("-", "_")}"
+      })
+    }
+  }
+
+  expect depth == 0
+  literal(text)
+}
+
+test "a listing tells a reader all that's needed to predict its pair" (
+  seed: u32,
+  a: Part,
+  b: Part,
+) {
+  document = sample(seed)
+  expect read_back(of(document, Part.all)) == document
+  expect covers(read_back(of(document, [a, b])), a, b) == covers(document, a, b)
 }
