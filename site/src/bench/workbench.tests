@@ -77,6 +77,24 @@ test "a dragged element takes its children along, and starting over can be undon
   expect layers(tab) == moved
 }
 
+test "an element that's dropped on the top edge of a row lands just before it" {
+  tab = open_tab("/")
+  tab.hover(row("chat"))
+  tab.pointer_down()
+  tab.point_at(row("glow"), 20.0, 8.0)
+  tab.point_at(row("glow"), 20.0, 0.0)
+  tab.pointer_up()
+  expect tab.texts(css("#workbench .element .name")).join(" ")
+    == "body .header .nav .menu .main .banner .sticker .chat .glow .card .tooltip"
+}
+
+test "each row of the tree sums up its element's style" {
+  tab = open_tab("/")
+  expect ["header", "menu", "card", "chat"].flat_map(
+    name => tab.texts(css("#workbench .element[data-part={name}] small"))
+  ) == ["relative · backdrop-filter", "absolute · z 9999", "transform", "fixed · z 50"]
+}
+
 test "a drag that's called off changes nothing" {
   tab = open_tab("/")
   tab.hover(row("chat"))

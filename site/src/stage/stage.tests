@@ -60,6 +60,18 @@ test "after a change, the layers glide into their new order" {
   expect rises(tab, "#workbench")
 }
 
+test "a case inside a case is drawn too, from its root's layer to its top member's" {
+  tab = open_tab(
+    "/?page=0.body+1.main.opacity+2.card.transform+3.tooltip+2.glow+1.chat.fixed&compare=card.chat"
+  )
+  expect drawn(tab, "#workbench") == "body main glow card tooltip chat"
+  expect tab.count(css("#workbench .floor")) == 2 and tab.count(css("#workbench .lid")) == 2
+  for root in ["main", "card"] {
+    expect tab.count(css("#workbench .layer[data-part={root}] .floor")) == 1
+    expect tab.count(css("#workbench .layer[data-part=tooltip] [data-group={root}]")) == 1
+  }
+}
+
 // Otherwise the words and the side effects would be about overlaps that aren't in the picture.
 test "face on, each element is drawn in the box that the model gives it" {
   tab = open_tab("/")
