@@ -18,6 +18,9 @@ pub fn order(document: Document) -> List<Size> {
     every low in 0..high { is_under(document, result[low], result[high]) }
   }
 
+  claim never panics except ["deep recursion"]
+  claim terminates
+
   var stack = List<Size>()
   for at in 0..document.nodes.size {
     invariant stack.size == at and every other in 0..at { stack[other] < at }

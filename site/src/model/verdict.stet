@@ -27,6 +27,8 @@ pub fn between(document: Document, a: Part, b: Part) -> Verdict? {
   }
 
   claim if result is some(verdict) { trails_part_at_the_rivals(document, verdict) }
+  claim never panics except ["deep recursion"]
+  claim terminates
 
   (first, second) = (try document.find(a), try document.find(b))
   if first == second { return none }
