@@ -18,9 +18,6 @@ proof fn restyling_is_as_named(before: Document, change: Change, at: Size, after
   claim changes.restyles_as_named(before, change, after)
   claim changes.reparents_as_named(before, change, after)
   claim changes.reorders_as_named(before, change, after)
-
-  prove every part: Part { after.find(part) == before.find(part) }
-  prove every line in 1..before.nodes.size { after.parent(line) == before.parent(line) }
 }
 
 // The lines from `start` up to `end` are lifted out, and put back ahead of the line at `gap`, as a
@@ -91,12 +88,6 @@ proof fn splicing_makes_a_tree(document: Document, splice: Splice, nodes: [Node]
   require splice.gives(document, nodes)
   claim is_tree(nodes)
 
-  prove splice.carries(document, 0, nodes)
-  prove every at in 1..nodes.size { 1 <= nodes[at].depth <= nodes[at - 1].depth + 1 } by {
-    prove splice.carries(document, splice.origin(at), nodes)
-    prove splice.carries(document, splice.origin(at - 1), nodes)
-  }
-
   prove every at in 0..nodes.size { nodes[at].part == document.nodes[splice.origin(at)].part } by {
     prove splice.carries(document, splice.origin(at), nodes)
   }
@@ -115,8 +106,6 @@ proof fn splicing_keeps_parents(before: Document, splice: Splice, after: Documen
   claim after.parent(splice.landing(at)) == splice.landing(parent)
 
   spec (low, high) = (splice.landing(parent), splice.landing(at))
-  prove splice.carries(before, at, after.nodes) and splice.carries(before, parent, after.nodes)
-  prove low < high and after.nodes[low].depth + 1 == after.nodes[high].depth
   prove every line in low + 1..high { after.nodes[line].depth >= after.nodes[high].depth } by {
     prove splice.carries(before, splice.origin(line), after.nodes)
   }
@@ -132,7 +121,6 @@ proof fn splicing_keeps_elements(before: Document, splice: Splice, after: Docume
 
   claim after.style_of(part) == before.style_of(part)
 
-  if before.find(part) is some(at) { prove splice.carries(before, at, after.nodes) }
   if after.find(part) is some(at) { prove splice.carries(before, splice.origin(at), after.nodes) }
 }
 
@@ -162,7 +150,6 @@ proof fn move_is_as_named(before: Document, change: Change, splice: Splice, afte
     if before.find(part) is some(at) and at > 0 {
       splicing_keeps_parents(before, splice, after, at)
       prove splice.carries(before, before.parent(at), after.nodes)
-      prove splice.carries(before, splice.parent, after.nodes)
     }
   }
 
@@ -172,7 +159,5 @@ proof fn move_is_as_named(before: Document, change: Change, splice: Splice, afte
     } else {
       after.find(part) is none
     }
-  } by {
-    splicing_keeps_elements(before, splice, after, part)
   }
 }

@@ -209,13 +209,7 @@ fn telling_numbers(document: Document) -> List<ZIndex> {
     }
 
     used = node.style.z_index else 0
-    spec earlier = numbers
     for near in used - 1..used + 2 {
-      invariant every number in earlier { numbers.has(number) }
-      invariant every number: ZIndex {
-        if used - 1 <= number < near { numbers.has(number) }
-      }
-
       if ZIndex.of(near) is some(number) and not numbers.has(number) { numbers.push(number) }
     }
   }

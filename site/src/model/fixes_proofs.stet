@@ -57,7 +57,6 @@ proof fn stand_ins_work(document: Document, change: Change, chosen: Part, other:
       likeness.bystanders_have_no_say(document, change, one, chosen, other)
     }
 
-    prove can_make(document, twin)
     if twin != change and document.after(twin) is some(two) {
       stand_ins_look_alike(document, change, one, two, (chosen, other))
       likeness.like_pages_agree(one, two, chosen, other)

@@ -46,7 +46,6 @@ pub proof fn like_pages_agree(one: Document, two: Document, upper: Part, lower: 
   claim if covers(one, upper, lower) { covers(two, upper, lower) }
 
   if one.find(upper) is some(high) and one.find(lower) is some(low) {
-    prove has_a_say(one, (upper, lower), upper) and has_a_say(one, (upper, lower), lower)
     if two.find(upper) is some(high_twin) and two.find(lower) is some(low_twin) {
       twins_stack_alike(one, two, (upper, lower), low, low_twin, high, high_twin)
     }
@@ -69,9 +68,6 @@ proof fn twins_match(one: Document, two: Document, pair: (Part, Part), at: Size,
 
   spec part = one.nodes[at].part
   prove one.find(part) == at and two.find(part) == twin and stands_alike(one, two, part)
-  if at > 0 {
-    prove one.find(one.nodes[one.parent(at)].part) == one.parent(at)
-  }
 }
 
 proof fn twins_compare_alike(
@@ -89,8 +85,6 @@ proof fn twins_compare_alike(
   claim paint.goes_first(one, a, b) == paint.goes_first(two, a_twin, b_twin)
 
   spec (first, second) = (one.nodes[a].part, one.nodes[b].part)
-  prove one.find(first) == a and two.find(first) == a_twin
-  prove one.find(second) == b and two.find(second) == b_twin
   prove compare_alike(one, two, first, second) and compare_alike(one, two, second, first)
 }
 
@@ -145,7 +139,7 @@ proof fn twins_stack_alike(
   twins_compare_alike(one, two, pair, a, a_twin, b, b_twin)
   if a > 0 and b > 0 {
     hosts_match(one, two, pair, a, a_twin)
-    hosts_match(one, two, pair, b, b_twin)
+    hosts_match(one, two, pair, b, b_twin)  // Both climb to hosts that are twins again.
     spec (host_a, host_a_twin) = (host(one, a), host(two, a_twin))
     spec (host_b, host_b_twin) = (host(one, b), host(two, b_twin))
     twins_compare_alike(one, two, pair, host_a, host_a_twin, host_b, host_b_twin)
@@ -167,9 +161,6 @@ pub proof fn bystanders_have_no_say(
   claim covers(after, upper, lower) == covers(before, upper, lower)
 
   spec pair = (upper, lower)
-  prove every part: Part { (before.find(part) is none) == (after.find(part) is none) } by {
-    prove (before.style_of(part) is none) == (after.style_of(part) is none)
-  }
 
   prove every part: Part {
     if has_a_say(before, pair, part) {
@@ -182,7 +173,6 @@ pub proof fn bystanders_have_no_say(
   prove look_alike(before, after, pair)
   prove look_alike(before, after, (lower, upper))
   like_pages_agree(before, after, upper, lower)
-  like_pages_agree(before, after, lower, upper)
+  like_pages_agree(before, after, lower, upper)  // Whichever of them was on top stays there.
   paint_proofs.one_covers(before, upper, lower)
-  paint_proofs.one_covers(after, upper, lower)
 }

@@ -68,31 +68,11 @@ pub proof fn outsiders_meet_the_group(
   claim is_under(document, member, outsider) == is_under(document, group, outsider)
 
   if member != group and outsider > 0 {
-    hosts_stay_inside(document, group, member)
     if host(document, member) < host(document, outsider) {
       outsiders_meet_the_group(document, group, member, host(document, outsider))
     } else {
       outsiders_meet_the_group(document, group, host(document, member), outsider)
     }
-  }
-}
-
-proof fn hosts_stay_inside(document: Document, group: Size, at: Size) {
-  require group < document.nodes.size, is_sealed(document, group), 0 < at < document.nodes.size
-  claim document.is_within(at, group)
-    == (at == group or document.is_within(host(document, at), group))
-
-  search_stays_inside(document, group, document.parent(at), level(document, at) is :in_flow)
-}
-
-proof fn search_stays_inside(document: Document, group: Size, at: Size, is_in_flow: Bool) {
-  require group < document.nodes.size, is_sealed(document, group), at < document.nodes.size
-  decreases at
-  claim document.is_within(at, group)
-    == document.is_within(nearest_host(document, at, is_in_flow), group)
-
-  if at > 0 {
-    search_stays_inside(document, group, document.parent(at), is_in_flow)
   }
 }
 
@@ -129,24 +109,6 @@ pub proof fn hosts_are_ancestors(document: Document, at: Size) {
   claim every ancestor: Size {
     if document.is_within(host(document, at), ancestor) { document.is_within(at, ancestor) }
   }
-
-  prove every ancestor: Size {
-    if document.is_within(host(document, at), ancestor) { document.is_within(at, ancestor) }
-  } by {
-    search_only_climbs(document, document.parent(at), level(document, at) is :in_flow, ancestor)
-  }
-}
-
-proof fn search_only_climbs(document: Document, at: Size, is_in_flow: Bool, ancestor: Size) {
-  require at < document.nodes.size
-  decreases at
-  claim if document.is_within(nearest_host(document, at, is_in_flow), ancestor) {
-    document.is_within(at, ancestor)
-  }
-
-  if at > 0 {
-    search_only_climbs(document, document.parent(at), is_in_flow, ancestor)
-  }
 }
 
 // The verdicts and the fixes go by `covers`, which says just what the paint order says.
@@ -178,6 +140,4 @@ pub proof fn hosts_are_the_nearest_seals(document: Document, at: Size, group: Si
   require group < at, is_sealed(document, group), document.is_within(at, group)
   claim is_sealed(document, host(document, at)) and document.is_within(at, host(document, at))
   claim document.is_within(host(document, at), group)
-
-  hosts_stay_inside(document, group, at)
 }

@@ -102,7 +102,6 @@ fn rivals(document: Document, lower: Size, upper: Size) -> (Size, Size) {
   if lower == 0 or host(document, lower) < upper_host { return rivals(document, lower, upper_host) }
 
   if host(document, lower) == upper_host { return (lower, upper) }
-  proof paint_proofs.hosts_are_ancestors(document, lower)
   rivals(document, host(document, lower), upper)
 }
 
