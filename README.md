@@ -25,23 +25,33 @@ The model follows CSS's paint order for plain blocks. An element is *sealed* if 
 - Nothing from outside a sealed group lands between its members. Against an outsider, a member does exactly as well as its group, whatever its number.
 - Ties follow document order. Of two elements that compete directly, the higher level is on top, and at equal levels the later one is. Siblings that are styled alike never trade places.
 - Any two elements get a verdict. It agrees with the paint order, and names the two elements or ancestors of theirs that settled it, with a reason that's true of them.
+- The two lines of ancestors run together from the body, and part at just the two that the verdict names. Where one element is painted with the other, the lower one's line ends there.
+- A change does what it says, and nothing else. A restyling alters one property of one element. A move takes an element's children along, lands just before the sibling that's named or else last, and leaves every other parent and all the styles and the rest of the order alone. A change is refused only if it names the body, an element that isn't there or a sibling in another parent, or would put an element inside itself.
 - Every suggested fix can be made, and puts the chosen element after the other in the paint order. That holds because each is tried before it's suggested.
+- No fix is missed. Whenever any single change would reverse a comparison, just one fix of that kind is suggested for that element. The kinds are a position, a `z-index`, adding an effect, removing a particular effect, and a move.
+- A fix's side effects are all the other overlapping pairs that trade places, and no others.
+- The layers that the picture is drawn from are in paint order.
 
-That a page is one tree, with no element twice, is checked whenever one is read or changed.
+Working out the order, a verdict, a change or the fixes always ends, without a panic. The proofs suppose that the stack and memory don't run out, and a page has at most eleven elements.
+
+**Where the proofs stop.** They take as given what seals an element, what level a style has and where each box lies. They end at the values that a view is handed, and say nothing of what it draws.
+
+### Checked as it runs
+
+That a page is one tree, with no element twice, is checked whenever one is read or made. A change that makes sense is proved to pass that check.
 
 ### Only tested
 
-- That the model is CSS, which includes what seals and what level a style has. Generated pages are compared with a separate version of the CSS specification's steps, and sixty of them with real elements in Chromium.
-- That no fix is missed. On generated pages, whenever a single change works, one of that kind is suggested for that element.
-- The order of the fixes, and the side effects that each one lists.
-- That a move takes an element's children along, and changes nothing else.
-- All that's drawn or put into words, and the controls, links and puzzles.
+- That the model is CSS, which includes what seals and what level a style has. Generated pages, whose elements have up to three effects, are compared with a separate version of the CSS specification's steps. Sixty of them, and each seal by itself, are compared with real elements in Chromium.
+- That the picture shows those layers. Its shapes are read back in every chapter and on twelve generated pages, and each box is measured against the model's. No test looks at its pixels.
+- That a fix is the gentlest of its kind, that the gentlest come first, and that a side effect is listed only once.
+- All else that's drawn or put into words, which includes the lines of ancestors, the fixes and the groups' cases on the screen, and the controls, links and puzzles.
 
 ## The code
 
 | In site/src | |
 |-|-|
-| model | The rules and their proofs, with no vars or views. Start at paint.stet |
+| model | The rules and their proofs, with no vars or views. Start at paint.stet. changes.stet says what a change has to do, and likeness.stet what a comparison depends on |
 | words | Verdicts, fixes and documents as text |
 | stage | The tilting picture, in SVG |
 | ui | Views that the essay and the workbench share |
