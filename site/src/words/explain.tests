@@ -71,6 +71,20 @@ test "a static element that's sealed counts as auto, whatever its number" {
   ]
 }
 
+test "a number that's ignored anyway isn't blamed on the seal round it" {
+  expect told("0.body 1.header.opacity 2.menu.z9999 1.banner.relative.z1", :menu, :banner) == [
+    ".banner covers .menu.",
+    ".menu isn’t positioned, so its z-index is ignored.",
+    ".menu is sealed inside .header by opacity: 0.99, so it goes wherever that goes.",
+    "On the page, .banner at 1 beats .header at auto (0).",
+  ]
+}
+
+test "an element isn't said to come just after its host when another comes between" {
+  expect told("0.body 1.card.relative 2.glow 2.tooltip", :card, :tooltip)[1]
+    == ".tooltip isn’t positioned, so it’s painted along with .card, and over it."
+}
+
 test "the headline starts with what's painted later, and the story ends with the rivals" (
   seed: u32,
 ) {
