@@ -108,3 +108,52 @@ test "the headline starts with what's painted later, and the story ends with the
     }
   }
 }
+
+// The elements that a sentence names, as indexes, in the order that it names them.
+fn named_in(document: Document, sentence: Str) -> List<Size> {
+  sentence.split('`')
+    .list()
+    .filter_map(piece => document.nodes.find_where(node => node.part.selector() == piece))
+}
+
+// Whatever a sentence says of the first element that it names has to be so.
+fn expect_it_to_be_true(document: Document, sentence: Str) {
+  named = named_in(document, sentence)
+  style = document.nodes[named[0]].style
+  if sentence.contains("isn’t positioned") { expect style.position == :static }
+  if sentence.contains("is ignored") { expect style.z_index is not none }
+  if sentence.cut_text("so its ").1?.strip_suffix(" counts for nothing out here.") is some(number) {
+    expect style.position != :static and style.z_index == number.to_int()
+  }
+
+  if sentence.contains("is sealed inside") or sentence.contains("painted along with") {
+    (inner, outer) = (named[0], named[1])
+    expect inner != outer and document.is_within(inner, outer)
+    expect document.nodes[outer].style.is_sealed() == sentence.contains("is sealed inside")
+
+    order = paint.order(document)
+    distance = (order.find(inner) else 0) - (order.find(outer) else 0)
+    expect if sentence.contains("just after") { distance == 1 } else { distance > 0 }
+  }
+}
+
+test "each sentence is true of the page, and a contest points out each ignored number once" (
+  seed: u32,
+) {
+  document = sample(seed)
+  for at, first in document.nodes {
+    for second in document.nodes[..at] {
+      found = verdict.between(document, first.part, second.part) else panic("they get a verdict")
+      story = reasons(document, found)
+      for sentence in story { expect_it_to_be_true(document, sentence) }
+      if found.reason == :hosted { continue }
+
+      involved = [found.upper, found.upper_rival, found.lower, found.lower_rival]
+      for index, node in document.nodes {
+        is_ignored = node.style.position == :static and node.style.z_index is not none
+        expect story.count(line => line.starts_with(name(node.part)) and line.contains("ignored"))
+          == if is_ignored and involved.has(index) { 1 } else { 0 }
+      }
+    }
+  }
+}
