@@ -48,7 +48,7 @@ fn hosting(guest: Node, host: Node) -> Text {
   } else if host.style.is_sealed() {
     "{sealing(guest, host)}. A group’s own box is painted before all of its members, whatever their numbers."
   } else {
-    "{name(guest.part)} isn’t positioned, so it’s painted along with {name(host.part)}, just after it."
+    "{name(guest.part)} isn’t positioned, so it’s painted along with {name(host.part)}, and over it."
   }
 }
 
@@ -58,24 +58,22 @@ fn sealing(member: Node, group: Node) -> Text {
 }
 
 fn standing_in(element: Node, rival: Node) -> List<Text> {
-  var sentences = List<Text>()
-  if element.part != rival.part {
-    sentences.push(
-      if not rival.style.is_sealed() {
-        "{name(element.part)} isn’t positioned, so it’s painted along with {name(rival.part)}."
-      } else if element.style.z_index is some(z_index) {
-        "{sealing(element, rival)}, so its {z_index} counts for nothing out here."
-      } else {
-        "{sealing(element, rival)}, so it goes wherever that goes."
-      }
-    )
+  if element.part == rival.part { return ignoring(element) }
+
+  sentence = if not rival.style.is_sealed() {
+    "{name(element.part)} isn’t positioned, so it’s painted along with {name(rival.part)}."
+  } else if element.style.z_index is some(z_index) and not element.style.ignores_z_index() {
+    "{sealing(element, rival)}, so its {z_index} counts for nothing out here."
+  } else {
+    "{sealing(element, rival)}, so it goes wherever that goes."
   }
 
-  if rival.style.ignores_z_index() {
-    sentences.push("{name(rival.part)} isn’t positioned, so its `z-index` is ignored.")
-  }
+  ignoring(element) + [sentence] + ignoring(rival)
+}
 
-  sentences
+fn ignoring(node: Node) -> List<Text> {
+  if not node.style.ignores_z_index() { return [] }
+  ["{name(node.part)} isn’t positioned, so its `z-index` is ignored."]
 }
 
 fn outranking(winner: Node, loser: Node) -> Text { "{standing(winner)} beats {standing(loser)}." }

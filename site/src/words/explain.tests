@@ -49,7 +49,7 @@ test "an element that's painted with the other needs no contest" {
   expect told("0.body 1.card.transform 2.glow.absolute.z-1", :card, :glow)[1]
     == ".glow is sealed inside .card by transform: scale(1). A group’s own box is painted before all of its members, whatever their numbers."
   expect told("0.body 1.card.relative 2.glow", :card, :glow)[1]
-    == ".glow isn’t positioned, so it’s painted along with .card, just after it."
+    == ".glow isn’t positioned, so it’s painted along with .card, and over it."
   expect told("0.body 1.card", :card, :body)[1]
     == "Everything is painted over body, which is the page itself."
 }
