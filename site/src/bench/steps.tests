@@ -4,6 +4,9 @@ import ../stage/pictures { drawn, labeled }
 
 pub fn row(name: Str) -> Text { css("#workbench .element[data-part={name}]") }
 
+// The tree's rows, which are in document order.
+pub fn rows(tab: BrowserTab) -> Text { tab.texts(css("#workbench .element .name")).join(" ") }
+
 // The picture's layers, from the bottom up. Their labels have to agree with them.
 pub fn layers(tab: BrowserTab) -> Text {
   order = drawn(tab, "#workbench")

@@ -1,5 +1,5 @@
-import test_tabs { css, open_tab }
-import ./steps { headline, layers, row, shop_layers }
+import test_tabs { BrowserTab, css, open_tab }
+import ./steps { headline, layers, row, rows, shop_layers }
 
 with test_tabs
 
@@ -77,15 +77,24 @@ test "a dragged element takes its children along, and starting over can be undon
   expect layers(tab) == moved
 }
 
+fn drop_above(tab: BrowserTab, dragged: Str, target: Str) {
+  tab.hover(row(dragged))
+  tab.pointer_down()
+  tab.point_at(row(target), 20.0, 8.0)
+  tab.point_at(row(target), 20.0, 0.0)
+  tab.pointer_up()
+}
+
 test "an element that's dropped on the top edge of a row lands just before it" {
   tab = open_tab("/")
-  tab.hover(row("chat"))
-  tab.pointer_down()
-  tab.point_at(row("glow"), 20.0, 8.0)
-  tab.point_at(row("glow"), 20.0, 0.0)
-  tab.pointer_up()
-  expect tab.texts(css("#workbench .element .name")).join(" ")
-    == "body .header .nav .menu .main .banner .sticker .chat .glow .card .tooltip"
+  drop_above(tab, "chat", "glow")
+  expect rows(tab) == "body .header .nav .menu .main .banner .sticker .chat .glow .card .tooltip"
+}
+
+test "an element that's dropped above the body goes first inside it" {
+  tab = open_tab("/")
+  drop_above(tab, "card", "body")
+  expect rows(tab) == "body .card .tooltip .header .nav .menu .main .banner .sticker .glow .chat"
 }
 
 test "each row of the tree sums up its element's style" {
@@ -115,13 +124,13 @@ test "the body has no styles to change" {
 
 test "no row goes missing when a branch is emptied or a leaf gets a child" {
   tab = open_tab("/")
-  rows = css("#workbench .element")
+  elements = css("#workbench .element")
   tab.drag(row("menu"), row("chat"))
-  expect tab.count(rows) == 11
+  expect tab.count(elements) == 11
   tab.click("Undo")
-  expect tab.count(rows) == 11
+  expect tab.count(elements) == 11
   tab.click("Redo")
-  expect tab.count(rows) == 11
+  expect tab.count(elements) == 11
 }
 
 test "padlocks and gold numbers mark just the sealed elements" {
