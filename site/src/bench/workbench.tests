@@ -97,6 +97,22 @@ test "an element that's dropped above the body goes first inside it" {
   expect rows(tab) == "body .card .tooltip .header .nav .menu .main .banner .sticker .glow .chat"
 }
 
+test "wherever the line is drawn, no row but the body's ends up on the wrong side of it" {
+  set_time_limit(2m)
+  tab = open_tab("/")
+  names = tab.texts(css("#workbench .element .name"))
+  for dragged in [".menu", ".glow"] {
+    others = names.filter(name => name != dragged)
+    for at, target in others {
+      drop_above(tab, dragged.replace(".", ""), target.replace(".", ""))
+      line = max(at, 1)
+      expect rows(tab) == (others[..line] + [dragged] + others[line..]).join(" ")
+    }
+
+    tab.click("Start over")
+  }
+}
+
 test "each row of the tree sums up its element's style" {
   tab = open_tab("/")
   expect ["header", "menu", "card", "chat"].flat_map(
