@@ -100,6 +100,7 @@ test "an element that's dropped above the body goes first inside it" {
 test "wherever the line is drawn, no row but the body's ends up on the wrong side of it" {
   set_time_limit(2m)
   tab = open_tab("/")
+  tab.click("Skip to the workbench")
   names = tab.texts(css("#workbench .element .name"))
   for dragged in [".menu", ".glow"] {
     others = names.filter(name => name != dragged)

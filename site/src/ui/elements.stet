@@ -23,7 +23,7 @@ pub view Elements(document: Document, selected: Part, on.select: Part, on.change
 
   fn choose(id: Str) {
     @chosen_here = id
-    on.select(Part.from_name(id) else return)
+    on.select(part_for(id))
   }
 
   <div class="elements" on.focusout={@chosen_here = none}>
@@ -31,7 +31,7 @@ pub view Elements(document: Document, selected: Part, on.select: Part, on.change
       tree={@tree}
       label="Elements"
       into_leaves
-      on.move={if change_for(value) is some(change) { on.change(change) }}
+      on.move={on.change(change_for(document, value))}
     >
       view text(row) {
         part = Part.from_name(row.id) else return
@@ -72,9 +72,12 @@ fn item_for(document: Document, at: Size) -> trees.Item {
   trees.Item { id: name, label: name, children, starts_open: true }
 }
 
-// Nothing can be beside the body, so an element that's dropped there goes last inside it.
-fn change_for(move: movable.Move) -> Change? {
-  part = try Part.from_name(move.id)
-  parent = move.parent else return :move(part, :body, none)
-  :move(part, try Part.from_name(parent), Part.from_name(move.before else ""))
+// Nothing can be beside the body. So an element that's dropped above it goes first inside it, and
+// one that's dropped below it goes last.
+fn change_for(document: Document, move: movable.Move) -> Change {
+  (part, before) = (part_for(move.id), move.before.map(id => part_for(id)))
+  if move.parent is some(parent) { return :move(part, part_for(parent), before) }
+  :move(part, :body, if before is none { none } else { document.nodes[1].part })
 }
+
+fn part_for(id: Str) -> Part { Part.from_name(id) else panic("a row's id is its element's name") }
