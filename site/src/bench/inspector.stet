@@ -1,5 +1,6 @@
 // The styles of one element, to edit.
 import ./state
+import ../model/document { Change }
 import ../model/part { Part }
 import ../model/style { Effect, Position, Style, ZIndex }
 import ../ui/prose { Name }
@@ -35,22 +36,9 @@ pub view Inspector(part: Part, style: Style) {
   </div>
 }
 
-// The page follows each key. What isn't a z-index stays in the field only until it's left.
+// The page follows each key. What isn't a z-index changes nothing, and goes when the field is left.
 view ZIndexField(part: Part, style: Style) {
-  var draft: Text? = none
-  var has_changed = false
-  live is_invalid = @draft is some(draft) and parse(draft) is none
-
-  fn type(text: Str) {
-    @draft = text
-    z_index = parse(text) else return
-    if state.make(:set_z_index(part, z_index), amends: @has_changed) { @has_changed = true }
-  }
-
-  fn finish() {
-    @draft = none
-    @has_changed = false
-  }
+  live is_invalid = state.typed_text is some(text) and parse(text) is none
 
   <label>
     "z-index"
@@ -58,9 +46,9 @@ view ZIndexField(part: Part, style: Style) {
       placeholder="auto"
       autocomplete="off"
       aria-invalid={@is_invalid}
-      value={@draft else (if style.z_index is some(z_index) { "{z_index}" } else { "" })}
-      on.input={type(value)}
-      on.blur={finish()}
+      value={state.typed_text else (if style.z_index is some(z_index) { "{z_index}" } else { "" })}
+      on.input={state.type(value, parse(value).map(z_index => Change.set_z_index(part, z_index)))}
+      on.blur={state.finish_typing()}
     />
   </label>
   if @is_invalid {

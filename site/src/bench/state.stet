@@ -17,6 +17,10 @@ const shop = Setup {
 pub var setup = shop
 var history = undo.History<Setup>.new()
 
+// What's in the z-index field, and how things stood before its first key.
+data Typing { text: Text, setup: Setup, history: undo.History<Setup> }
+
+var typing: Typing? = none
 var last_selected = Part.header
 
 pub live document = @setup.document
@@ -28,10 +32,15 @@ pub live selected = if @document.find(@last_selected) is none { @pair.0 } else {
 pub live can_undo = @history.can_undo()
 pub live can_redo = @history.can_redo()
 pub live is_untouched = @setup == shop
+pub live typed_text = @typing?.text
 
-pub fn select(part: Part) { @last_selected = part }
+pub fn select(part: Part) {
+  finish_typing()
+  @last_selected = part
+}
 
 pub fn compare(first: Part, second: Part) {
+  finish_typing()
   if first != second { @setup.pair = (first, second) }
 }
 
@@ -41,19 +50,32 @@ pub fn pick(part: Part) {
   select(part)
 }
 
-// A change that `amends` the last one shares its step of Undo, as the digits of a number do.
-// Returns false if it made no difference.
-pub fn make(change: Change, amends: Bool = false) -> ignorable Bool {
-  changed = @document.after(change) else return false
-  if changed == @document { return false }
-  if not amends { @history.record(@setup) }
-  @setup.document = changed
-  true
+pub fn make(change: Change) {
+  replace_setup(Setup { ..@setup, document: @document.after(change) else return })
 }
 
-pub fn step_back() { @history.undo(edit @setup) }
+// Each key takes back what the last one did, so a number is one step of Undo. `change` is none if
+// the text is refused, which leaves the page as it was before the first key.
+pub fn type(text: Str, change: Change?) {
+  start = @typing else Typing { text, setup: @setup, history: @history }
+  @setup = start.setup
+  @history = start.history
+  if change is some(valid) { make(valid) }
+  @typing = Typing { ..start, text }
+}
 
-pub fn step_forward() { @history.redo(edit @setup) }
+// Any other change calls this too, since the field doesn't always lose the focus first.
+pub fn finish_typing() { @typing = none }
+
+pub fn step_back() {
+  finish_typing()
+  @history.undo(edit @setup)
+}
+
+pub fn step_forward() {
+  finish_typing()
+  @history.redo(edit @setup)
+}
 
 pub fn start_over() { replace_setup(shop) }
 
@@ -69,6 +91,7 @@ pub action show(next: Setup) {
 }
 
 fn replace_setup(next: Setup) {
+  finish_typing()
   if next != @setup { @history.record(@setup) }
   @setup = next
 }
