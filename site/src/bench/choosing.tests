@@ -55,6 +55,18 @@ test "a click in the picture picks what's on top there, and a drag doesn't" {
   expect tab.value("Second element") == "sticker"
 }
 
+test "a drag straight up the picture picks nothing" {
+  tab = open_tab("/")
+  picture = css("#workbench .stage > svg")
+  tab.type(css("#workbench .tilt input"), "0")
+  wait(2s)
+  tab.point_at(picture, 100.0, 330.0)
+  tab.pointer_down()
+  tab.point_at(picture, 100.0, 100.0)
+  tab.pointer_up()
+  expect (tab.value("First element"), tab.value("Second element")) == ("banner", "menu")
+}
+
 test "a touch that's interrupted picks nothing" {
   tab = open_tab("/")
   label = css("#workbench .label.part-card text")
