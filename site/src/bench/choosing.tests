@@ -67,6 +67,28 @@ test "a drag straight up the picture picks nothing" {
   expect (tab.value("First element"), tab.value("Second element")) == ("banner", "menu")
 }
 
+test "in every direction, a wobble is still a click, and a drag isn't even if it comes back" {
+  set_time_limit(2m)
+  tab = open_tab("/")
+  picture = css("#workbench .stage > svg")
+  tab.type(css("#workbench .tilt input"), "0")
+  wait(2s)
+  for eighth in 0..8 {
+    angle = F64(eighth) * 0.785
+    for (distance, second) in [(40.0, "menu"), (3.0, "card")] {
+      tab.point_at(picture, 100.0, 330.0)
+      tab.pointer_down()
+      tab.point_at(picture, 100.0 + distance * angle.cos(), 330.0 + distance * angle.sin())
+      tab.point_at(picture, 100.0, 330.0)
+      tab.pointer_up()
+      expect tab.value("Second element") == second
+      wait(1s)
+    }
+
+    tab.click("Start over")
+  }
+}
+
 test "a touch that's interrupted picks nothing" {
   tab = open_tab("/")
   label = css("#workbench .label.part-card text")
