@@ -13,7 +13,7 @@ import ../model/part { Part }
 const click_slack = 5.0
 
 // Where a press began, and the tilt then. It picks `part` unless it turns into a drag.
-data Press { x: F64, tilt: Int, part: Part?, is_drag: Bool = false }
+data Press { x: F64, y: F64, tilt: Int, part: Part?, is_drag: Bool = false }
 
 // `pair` is the two elements that are being compared, and `tilt` is a percentage.
 pub view Stage(document: Document, pair: (Part, Part), edit tilt: Int, on.pick: Part) {
@@ -41,15 +41,15 @@ pub view Stage(document: Document, pair: (Part, Part), edit tilt: Int, on.pick: 
 
   fn grab(event: PointerEvent) {
     if event.button == 0 {
-      @press = Press { x: event.client_x, tilt: @tilt, part: @touched }
+      @press = Press { x: event.client_x, y: event.client_y, tilt: @tilt, part: @touched }
     }
 
     @touched = none
   }
 
-  fn drag_to(x: F64) {
+  fn drag_to(x: F64, y: F64) {
     start = @press else return
-    if not start.is_drag and (x - start.x).abs() < click_slack { return }
+    if not start.is_drag and (x - start.x).hypot(y - start.y) < click_slack { return }
     @press = Press { ..start, is_drag: true }
     @tilt = (F64(start.tilt) + (x - start.x) / 2.5).to_int_clamped(0, 100)
   }
@@ -66,7 +66,7 @@ pub view Stage(document: Document, pair: (Part, Part), edit tilt: Int, on.pick: 
       role="img"
       aria-label="A mock page. From the top down: {names_from_top(@layout)}."
       on.pointerdown={grab(event)}
-      on.pointermove={drag_to(event.client_x)}
+      on.pointermove={drag_to(event.client_x, event.client_y)}
       on.pointerup={let_go()}
       on.pointercancel={@press = none}
     >
