@@ -87,3 +87,24 @@ test "face on, each element is drawn in the box that the model gives it" {
     }
   }
 }
+
+// The labels that run off the right of the workbench's picture.
+fn cut_off(tab: BrowserTab) -> List<Text> {
+  picture = tab.bounding_box(css("#workbench .stage > svg"))
+  labels = css("#workbench .label text")
+  texts = tab.texts(labels)
+  var found = List<Text>()
+  for at, box in tab.bounding_boxes(labels) {
+    if box.x + box.width > picture.x + picture.width { found.push(texts[at]) }
+  }
+
+  found
+}
+
+test "a phone shows every digit of the largest number, two groups deep" {
+  tab = open_tab(
+    "/?page=0.body+1.main.opacity+2.card.transform+3.tooltip.absolute.z2147483647&compare=card.tooltip"
+  )
+  tab.resize(360, 740)
+  expect cut_off(tab) == []
+}
