@@ -108,3 +108,22 @@ test "a phone shows every digit of the largest number, two groups deep" {
   tab.resize(360, 740)
   expect cut_off(tab) == []
 }
+
+test "no label is cut off, however long its number, deep its group or wide the window" {
+  set_time_limit(3m)
+  tab = open_tab("/")
+  parts = Part.all.filter(part => part != :body)
+  for z_index in ["999999", "-2147483648"] {
+    for names in [parts, parts.reversed()] {
+      var page = "0.body"
+      for at, part in names { page.add("+{at + 1}.{part.name}.fixed.z{z_index}") }
+      tab.visit("/?page={page}&compare={names[8].name}.{names[9].name}")
+
+      // Each of these gives the labels another size.
+      for width in [1600, 1280, 360] {
+        tab.resize(width, 800)
+        expect cut_off(tab) == []
+      }
+    }
+  }
+}
