@@ -6,7 +6,7 @@ line { stroke: var(--part); stroke-opacity: 0.5 }
 circle { fill: var(--part) }
 .bracket { fill: none; stroke: var(--seal); stroke-width: 2 }
 
-text { font: 14px var(--font-code); fill: #cfcdf0; dominant-baseline: central }
+text { --size: 14px; font: min(var(--size), var(--largest) * 1px) var(--font-code); fill: #cfcdf0; dominant-baseline: central }
 .compared text { fill: white; font-weight: 700 }
 .compared circle { stroke: white; stroke-width: 2 }
 tspan { fill: #a9a7cf }
@@ -14,9 +14,9 @@ tspan { fill: #a9a7cf }
 .sealed { fill: var(--seal) }
 
 @container (max-width: 35rem) {
-  text { font: 16px var(--font-sans) }
+  text { --size: 16px; font-family: var(--font-sans) }
 }
 
 @container (max-width: 26rem) {
-  text { font-size: 19px }
+  text { --size: 19px }
 }

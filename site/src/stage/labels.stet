@@ -1,10 +1,14 @@
 // The names beside a tilted page. Each is level with its layer, and a bracket joins a group's.
+import ./camera { picture_width }
 import ./pose { Pose }
-import ./stack { Stack }
+import ./stack { Layer, Stack }
 import ../model/part { Part }
 
 const gutter = 462.0
 const indent = 7.0
+
+// A letter's width in ems, which is generous enough for the fonts in labels.css.
+const letter_width = 0.62
 
 pub view Labels(stack: Stack, pair: (Part, Part), pose: Pose, on.touch: Part) {
   <g class="labels" class.faded={pose.tilt <= 0.6}>
@@ -23,9 +27,9 @@ pub view Labels(stack: Stack, pair: (Part, Part), pose: Pose, on.touch: Part) {
       >
         <line x1={min(corner.x, x)} y1={corner.y} x2={x} y2={corner.y}/>
         <circle cx={x} cy={corner.y} r="4.5"/>
-        <text x={x + 9.0} y={corner.y}>
+        <text x={x + 9.0} y={corner.y} style.--largest={largest_font(layer, x + 9.0)}>
           "{layer.part.selector()} "
-          <tspan class.sealed={layer.is_sealed} class.long={layer.level.size > 6}>
+          <tspan class.sealed={layer.is_sealed} class.long={is_long(layer)}>
             {layer.level}
           </tspan>
         </text>
@@ -36,4 +40,13 @@ pub view Labels(stack: Stack, pair: (Part, Part), pose: Pose, on.touch: Part) {
 
 fn level_of(part: Part, pose: Pose) -> F64 {
   pose.camera().corners(Part.body.area(), pose.height(part))[2].y
+}
+
+// A long number is set smaller than its name.
+fn is_long(layer: Layer) -> Bool { layer.level.size > 6 }
+
+// The largest font in which a label that starts at `left` ends inside the picture.
+fn largest_font(layer: Layer, left: F64) -> F64 {
+  digits = F64(layer.level.size) * if is_long(layer) { 0.78 } else { 1.0 }
+  (picture_width - left) / (letter_width * (F64(layer.part.selector().size + 1) + digits))
 }
