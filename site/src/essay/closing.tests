@@ -1,0 +1,37 @@
+import ../model/document { Document }
+import ../model/notation { literal }
+import ../model/paint
+import ../model/part { Part }
+
+// `path` and `predicts_on_top` do just what these say, so they have to change together.
+expect steps[..2] == [
+  "Leave the number alone. Go up from the hidden element, and note each ancestor that’s sealed. Do the same for whatever covers it.",
+  "Find where the two paths part. Those two elements are the only ones being compared.",
+]
+
+// The element and the ancestors that a reader notes, from the top of the page down.
+fn path(document: Document, part: Part) -> List<Size> {
+  var at = document.find(part) else panic("it's on the page")
+  var noted: List<Size> = [at]
+  while at > 0 {
+    at = document.parent(at)
+    if at == 0 or document.nodes[at].style.is_sealed() { noted.push(at) }
+  }
+
+  noted.reversed()
+}
+
+fn predicts_on_top(document: Document, upper: Part, lower: Part) -> Bool {
+  (mine, theirs) = (path(document, upper), path(document, lower))
+  for step in 0..min(mine.size, theirs.size) {
+    if mine[step] != theirs[step] { return paint.goes_first(document, theirs[step], mine[step]) }
+  }
+
+  mine.size > theirs.size
+}
+
+test "the steps are right about a plain menu in a header that's only positioned" {
+  document = literal("0.body 1.header.relative 2.menu 1.banner")
+  expect paint.covers(document, :menu, :banner)
+  expect predicts_on_top(document, :menu, :banner)
+}
