@@ -1,7 +1,9 @@
+import ./puzzles
 import ../model/document { Document }
 import ../model/notation { literal }
 import ../model/paint
 import ../model/part { Part }
+import ../model/samples { sample }
 
 // `path` and `predicts_on_top` do just what these say, so they have to change together.
 expect steps[..2] == [
@@ -34,4 +36,14 @@ test "the steps are right about a plain menu in a header that's only positioned"
   document = literal("0.body 1.header.relative 2.menu 1.banner")
   expect paint.covers(document, :menu, :banner)
   expect predicts_on_top(document, :menu, :banner)
+}
+
+test "the steps are right about every pair of any page, puzzles included" (seed: u32) {
+  for document in [sample(seed), puzzles.deal(seed).document] {
+    for upper in document.parts() {
+      for lower in document.parts() {
+        expect predicts_on_top(document, upper, lower) == paint.covers(document, upper, lower)
+      }
+    }
+  }
 }
