@@ -2,8 +2,8 @@
 import ../ui/prose { Prose }
 
 const steps: List<Text> = [
-  "Leave the number alone. Go up from the hidden element, and note each ancestor that’s sealed. Do the same for whatever covers it.",
-  "Find where the two paths part. Those two elements are the only ones being compared.",
+  "Leave the number alone. Go up from the hidden element, and note each ancestor that’s sealed. If it’s a box in the flow, start from its nearest ancestor that’s positioned or sealed, and note that too. Do the same for whatever covers it.",
+  "Find where the two paths part. Those two elements are the only ones being compared. If one path just ends, the longer one is on top.",
   "Remove the seal if it’s an accident, raise that ancestor if it isn’t, or move your element out of it.",
 ]
 

@@ -7,17 +7,20 @@ import ../model/samples { sample }
 
 // `path` and `predicts_on_top` do just what these say, so they have to change together.
 expect steps[..2] == [
-  "Leave the number alone. Go up from the hidden element, and note each ancestor that’s sealed. Do the same for whatever covers it.",
-  "Find where the two paths part. Those two elements are the only ones being compared.",
+  "Leave the number alone. Go up from the hidden element, and note each ancestor that’s sealed. If it’s a box in the flow, start from its nearest ancestor that’s positioned or sealed, and note that too. Do the same for whatever covers it.",
+  "Find where the two paths part. Those two elements are the only ones being compared. If one path just ends, the longer one is on top.",
 ]
 
 // The element and the ancestors that a reader notes, from the top of the page down.
 fn path(document: Document, part: Part) -> List<Size> {
   var at = document.find(part) else panic("it's on the page")
+  is_in_flow = document.nodes[at].style.level() is :in_flow
   var noted: List<Size> = [at]
   while at > 0 {
     at = document.parent(at)
-    if at == 0 or document.nodes[at].style.is_sealed() { noted.push(at) }
+    style = document.nodes[at].style
+    is_start = noted.size == 1 and is_in_flow and style.position != :static
+    if at == 0 or style.is_sealed() or is_start { noted.push(at) }
   }
 
   noted.reversed()

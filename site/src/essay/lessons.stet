@@ -34,7 +34,7 @@ const ties = Lesson {
       off: :move(:header, :body, :main),
     },
   ]),
-  moral: "Ordinary boxes, the ones in the flow, are painted first. Positioned ones go over them, and without a number they all count as 0. Ties follow document order, and headers come early in a document, which is why it’s always the menu that hides. Here a `z-index` of 1 is all that it needs.",
+  moral: "Ordinary boxes, the ones in the flow, are painted first. Positioned ones go over them, and take along any ordinary boxes that they hold. Without a number, they all count as 0. Ties follow document order, and headers come early in a document, which is why it’s always the menu that hides. Here a `z-index` of 1 is all that it needs.",
 }
 
 const position = Lesson {
@@ -80,7 +80,7 @@ const versions = Lesson {
     pair: (:sticker, :menu),
   },
   controls: :switches([z_index_switch(:header, 3), z_index_switch(:banner, 2)]),
-  moral: "The menu is really at 3.1 and the sticker is at 2.9999, and version 3.1 is the later one. Go down from `body` to each element, counting only the sealed ancestors, and the first place where the two paths part settles everything. No number after that is ever looked at. So when something hides, the one to change is usually an ancestor.",
+  moral: "The menu is really at 3.1 and the sticker is at 2.9999, and version 3.1 is the later one. Go down from `body` to each element, counting only the sealed ancestors, and the first place where the two paths part settles everything. No number after that is ever looked at. (For a box in the flow, also count the positioned ancestor that takes it along.) So when something hides, the one to change is usually an ancestor.",
 }
 
 const negative = Lesson {
