@@ -39,3 +39,17 @@ test "a chapter's page can be taken to the workbench as it stands, and that can 
   tab.click("Undo")
   expect layers(tab) == shop_layers
 }
+
+test "a reload keeps what the reader has built" {
+  tab = open_tab("/")
+  tab.click("backdrop-filter")
+  tab.reload()
+  expect headline(tab) == ".menu covers .banner."
+}
+
+test "a reload doesn't put a link's page back over the reader's changes to it" {
+  tab = open_tab("/?page=0.body+1.menu+1.banner&compare=menu.banner")
+  tab.click("opacity")
+  tab.reload()
+  expect layers(tab) == "body banner menu"
+}
