@@ -1,4 +1,4 @@
-import test_tabs { css, open_tab }
+import test_tabs { BrowserTab, css, open_tab }
 import ./steps { headline, layers, row, shop_layers }
 
 with test_tabs
@@ -52,4 +52,69 @@ test "a reload doesn't put a link's page back over the reader's changes to it" {
   tab.click("opacity")
   tab.reload()
   expect layers(tab) == "body banner menu"
+}
+
+const small_page = "/?page=0.body+1.header+2.menu+1.banner&compare=menu.banner"
+
+// The whole page and the pair.
+fn on_the_bench(tab: BrowserTab) -> List<Text> {
+  tab.texts(css("#workbench .element")) + [tab.value("First element"), tab.value("Second element")]
+}
+
+fn change_by(tab: BrowserTab, way: Str) {
+  match way {
+    "number" => tab.type("z-index", "-12")
+    "drag" => tab.drag(row("menu"), row("body"))
+    "pair" => tab.type("First element", "body")
+    "fix" => tab.click(css(".suggestions li:first-child button"))
+    "chapter" => {
+      tab.click(css("#negative .choices button:first-child"))
+      tab.click("Open in the workbench")
+    }
+    else => tab.click(way)
+  }
+}
+
+test "however the workbench is changed, a reload keeps it, and another tab doesn't touch it" {
+  set_time_limit(3m)
+  start = each("/", small_page)
+  (tab, other) = (open_tab(start), open_tab("/"))
+  other.click("transform")
+  for ways in [
+    ["number"],
+    ["fix"],
+    ["drag"],
+    ["pair"],
+    ["chapter"],
+    ["filter", "opacity", "Undo"],
+    ["Start over"],
+  ] {
+    before = on_the_bench(tab)
+    for way in ways { change_by(tab, way) }
+    built = on_the_bench(tab)
+    other.click("opacity")
+    tab.reload()
+    expect built != before and on_the_bench(tab) == built
+  }
+
+  expect tab.browser_messages() == []
+}
+
+test "a link that's opened over the reader's page can be undone, even after a reload" {
+  tab = open_tab("/")
+  tab.click("backdrop-filter")
+  built = on_the_bench(tab)
+  tab.visit(small_page)
+  tab.reload()
+  expect layers(tab) == "body header menu banner" and tab.address() == small_page
+  tab.click("Undo")
+  expect on_the_bench(tab) == built
+}
+
+test "if the workbench can't be kept, the browser asks before it's lost" {
+  tab = open_tab("/")
+  tab.set_storage_full(true)
+  tab.click("opacity")
+  tab.reload()
+  expect tab.browser_messages() == ["Leave site?"]
 }
