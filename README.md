@@ -6,7 +6,7 @@ An essay that you can play with, about CSS stacking contexts. It tilts a mock pa
 - **The workbench** lets you restyle or move anything. Choose any two elements to see the ancestors whose comparison settled it, and the single changes that would reverse it. A click makes one. It has Undo, a link to share, and a button that checks the paint order against your own browser.
 - **Random puzzles** follow, for practice.
 
-Nothing is saved. To keep what's on the workbench, copy its link.
+Each tab keeps its workbench's page and pair through a reload, though not its Undo. If the browser can't store them, it asks before leaving. To keep them after the tab is closed, copy the link. Predictions, the chapters' switches and the puzzles' score aren't kept.
 
 It's written in Stet, whose pages are experimental, and it has only been tried in Chromium. These need Node 22.15 or later, and the tests need Chromium.
 

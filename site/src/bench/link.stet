@@ -8,6 +8,12 @@ pub fn query_for(setup: Setup) -> Text {
   "?page={page}&compare={setup.pair.0.name}.{setup.pair.1.name}"
 }
 
+// The reverse of `query_for`.
+pub fn read_query(query: Str) -> Setup? {
+  (page, compare) = (try query.strip_prefix("?page=")).cut_text("&compare=")
+  read(page.replace("+", " "), try compare)
+}
+
 // These are the two parameters, decoded. It's none unless they name two elements of a page.
 pub fn read(page: Str, compare: Str) -> Setup? {
   document = try notation.read(page)

@@ -3,16 +3,24 @@ import browser
 import icons { Icon }
 import router
 import widgets/toasts
+import ./keeping
 import ./link
 import ./state
 
-task open_link {
+// A link opens over what the tab had, so Undo brings that back.
+task arrive {
+  keeping.restore()
+  open_link()
+  await keeping.follow_changes()
+}
+
+fn open_link() {
   page = router.query("page") else return
   if link.read(page, router.query("compare") else "") is some(setup) {
     state.show(setup)
   } else {
     toasts.show(
-      "That link is damaged, so the workbench has its usual page.",
+      "That link is damaged, so the workbench hasn’t changed.",
       kind: :warning,
       duration: 0s,
     )

@@ -25,7 +25,7 @@ test "a damaged link says so, and leaves the usual page" {
     "page=0.body+1.menu",
   )
   tab = open_tab("/?{query}")
-  expect tab.is_visible("That link is damaged, so the workbench has its usual page.")
+  expect tab.is_visible("That link is damaged, so the workbench hasn’t changed.")
   expect layers(tab) == shop_layers
 }
 
@@ -117,4 +117,20 @@ test "if the workbench can't be kept, the browser asks before it's lost" {
   tab.click("opacity")
   tab.reload()
   expect tab.browser_messages() == ["Leave site?"]
+}
+
+test "a link leaves the address at the first change, and the reader stays where they are" {
+  tab = open_tab(small_page)
+  tab.focus("z-index")
+  place = tab.bounding_box("z-index")
+  tab.press("4")
+  expect tab.address() == "/" and tab.is_focused("z-index") and tab.value("z-index") == "4"
+  expect tab.bounding_box("z-index").y == place.y
+}
+
+test "what's kept is passed over if it can't be read" {
+  tab = open_tab("/")
+  tab.store(:tab, "workbench", "?page=0.body+2.menu")
+  tab.reload()
+  expect layers(tab) == shop_layers
 }

@@ -79,6 +79,9 @@ pub fn step_forward() {
 
 pub fn start_over() { replace_setup(shop) }
 
+// Begins where the reader left off. It isn't a step of Undo.
+pub fn resume(kept: Setup) { @setup = kept }
+
 // Puts a page on the workbench, and takes the reader there.
 pub action show(next: Setup) {
   restart if running
