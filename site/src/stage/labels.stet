@@ -29,9 +29,7 @@ pub view Labels(stack: Stack, pair: (Part, Part), pose: Pose, on.touch: Part) {
         <circle cx={x} cy={corner.y} r="4.5"/>
         <text x={x + 9.0} y={corner.y} style.--largest={largest_font(layer, x + 9.0)}>
           "{layer.part.selector()} "
-          <tspan class.sealed={layer.is_sealed} class.long={is_long(layer)}>
-            {layer.level}
-          </tspan>
+          <tspan class.sealed={layer.is_sealed} class.long={is_long(layer)}>{layer.level}</tspan>
         </text>
       </g>
     }

@@ -80,4 +80,6 @@ fn change_for(document: Document, move: movable.Move) -> Change {
   :move(part, :body, if before is none { none } else { document.nodes[1].part })
 }
 
-fn part_for(id: Str) -> Part { Part.from_name(id) else panic("a row's id is its element's name") }
+fn part_for(id: Str) -> Part {
+  Part.from_name(id) else panic("a row's id is its element's name")
+}
