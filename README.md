@@ -17,7 +17,7 @@ It's written in Stet, whose pages are experimental, and it has only been tried i
 
 ## The rules
 
-The model follows CSS's paint order for plain blocks. An element is *sealed* if it's `fixed` or `sticky`, if it's positioned and has a `z-index`, or if it has one of six effects, such as `opacity`. A static element's `z-index` is ignored. Each box keeps its spot however it's styled or moved, and the body can't be changed. Flex and grid items, floats, text, clipping and the top layer are left out, and the essay says so.
+The model follows CSS's paint order for plain blocks. An element is *sealed* if it's `fixed` or `sticky`, if it's positioned and has a `z-index`, or if it has one of six effects, such as `opacity`. A static element's `z-index` is ignored. Each box keeps its spot however it's styled or moved, and the body can't be changed. It stands for the root, which in real CSS is `html`. Flex and grid items, floats, text, clipping and the top layer are left out, and the essay says so.
 
 ### Proved of the model, for every page
 
