@@ -74,7 +74,7 @@ fn is_upset(question: Question) -> Bool {
 }
 
 fn z_index_of(document: Document, part: Part) -> Int {
-  (document.style_of(part) else Style {}).z_index else 0
+  (document.style_of(part) else panic("a puzzle has its pair")).z_index else 0
 }
 
 test "a puzzle is about two elements of its page that overlap" (seed: u32) {

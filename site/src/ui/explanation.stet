@@ -6,7 +6,8 @@ import ../model/verdict
 import ../words/explain
 
 pub view Explanation(document: Document, pair: (Part, Part)) {
-  found = verdict.between(document, pair.0, pair.1) else return
+  found =
+    verdict.between(document, pair.0, pair.1) else panic("a pair is two of its page's elements")
 
   <div class="explanation">
     <div class="summary">
