@@ -15,6 +15,12 @@ It's written in Stet, whose pages are experimental, and it has only been tried i
     stet prove          # proves the claims
     stet release        # writes the site to site/dist
 
+## Questions for the owner
+
+- Should the workbench outlast its tab, and should predictions and the score outlast a reload? As built, a new visit starts with the shop and unanswered questions, so the essay can be read again.
+- Should a `z-index` past ±2.1 billion count as the largest, as it does in a browser? As built, it's refused.
+- Should a fix warn that it would move a real box? Changing `position` or a parent does that on a real page. As built, only the essay's last paragraph says that boxes keep their spots here.
+
 ## The rules
 
 The model follows CSS's paint order for plain blocks. An element is *sealed* if it's `fixed` or `sticky`, if it's positioned and has a `z-index`, or if it has one of six effects, such as `opacity`. A static element's `z-index` is ignored. Each box keeps its spot however it's styled or moved, and the body can't be changed. It stands for the root, which in real CSS is `html`. Flex and grid items, floats, text, clipping and the top layer are left out, and the essay says so.
@@ -26,7 +32,7 @@ The model follows CSS's paint order for plain blocks. An element is *sealed* if 
 - Ties follow document order. Of two elements that compete directly, the higher level is on top, and at equal levels the later one is. Siblings that are styled alike never trade places.
 - Any two elements get a verdict. It agrees with the paint order, and names the two elements or ancestors of theirs that settled it, with a reason that's true of them.
 - The two lines of ancestors run together from the body, and part at just the two that the verdict names. Where one element is painted with the other, the lower one's line ends there.
-- A change does what it says, and nothing else. A restyling alters one property of one element. A move takes an element's children along, lands just before the sibling that's named or else last, and leaves every other parent and all the styles and the rest of the order alone. A change is refused only if it names the body, an element that isn't there or a sibling in another parent, or would put an element inside itself.
+- A change does what it says, and nothing else. A restyling alters one property of one element. A move takes an element's children along, lands just before the sibling that's named or else last, and leaves every other parent and all the styles and the rest of the order alone. A change is refused only if it would change the body, names an element that isn't there or a sibling in another parent, or would put an element inside itself.
 - Every suggested fix can be made, and puts the chosen element after the other in the paint order. That holds because each is tried before it's suggested.
 - No fix is missed. Whenever any single change would reverse a comparison, just one fix of that kind is suggested for that element. The kinds are a position, a `z-index`, adding an effect, removing a particular effect, and a move.
 - A fix's side effects are all the other overlapping pairs that trade places, and no others.
@@ -34,7 +40,7 @@ The model follows CSS's paint order for plain blocks. An element is *sealed* if 
 
 Working out the order, a verdict, a change or the fixes always ends, without a panic. The proofs suppose that the stack and memory don't run out, and a page has at most eleven elements.
 
-**Where the proofs stop.** They take as given what seals an element, what level a style has and where each box lies. They end at the values that a view is handed, and say nothing of what it draws.
+**Where the proofs stop.** They take as given what seals an element, what level a style has, where each box lies and which boxes overlap. They begin at a change, so turning a drop or a typed number into one is only tested. They end at the values that a view is handed, and say nothing of what it draws.
 
 ### Checked as it runs
 
@@ -45,7 +51,8 @@ That a page is one tree, with no element twice, is checked whenever one is read 
 - That the model is CSS, which includes what seals and what level a style has. Generated pages, whose elements have up to three effects, are compared with a separate version of the CSS specification's steps. Sixty of them, and each seal by itself, are compared with real elements in Chromium.
 - That the picture shows those layers. Its shapes are read back in every chapter and on twelve generated pages, and each box is measured against the model's. No test looks at its pixels.
 - That a fix is the gentlest of its kind, that the gentlest come first, and that a side effect is listed only once.
-- All else that's drawn or put into words, which includes the lines of ancestors, the fixes and the groups' cases on the screen, and the controls, links and puzzles.
+- That the method in the essay's closing steps gives the model's answer, and that an explanation's sentences are true of its page. Both are tried on every pair of generated pages.
+- All else that's drawn or put into words, which includes the lines of ancestors, the fixes and the groups' cases on the screen, and the controls, Undo, links, reloads and puzzles.
 
 ## The code
 
