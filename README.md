@@ -15,15 +15,19 @@ It's written in Stet, whose pages are experimental, and it has only been tried i
     stet prove          # proves the claims
     stet release        # writes the site to site/dist
 
-## Questions for the owner
-
-- Should the workbench outlast its tab, and should predictions and the score outlast a reload? As built, a new visit starts with the shop and unanswered questions, so the essay can be read again.
-- Should a `z-index` past ±2.1 billion count as the largest, as it does in a browser? As built, it's refused.
-- Should a fix warn that it would move a real box? Changing `position` or a parent does that on a real page. As built, only the essay's last paragraph says that boxes keep their spots here.
-
 ## The rules
 
 The model follows CSS's paint order for plain blocks. An element is *sealed* if it's `fixed` or `sticky`, if it's positioned and has a `z-index`, or if it has one of six effects, such as `opacity`. A static element's `z-index` is ignored. Each box keeps its spot however it's styled or moved, and the body can't be changed. It stands for the root, which in real CSS is `html`. Flex and grid items, floats, text, clipping and the top layer are left out, and the essay says so.
+
+**A fix warns of what it may move on a real page,** and then isn't colored as harmless.
+
+- A move names the element that's moved. So does a change of position, unless it's between `static` and `relative`. Its descendants aren't named.
+- Any other fix names each element whose *anchor* it changes, in document order. If there's none, there's no warning.
+- Only `absolute` and `fixed` elements have an anchor. A fixed element's is its nearest ancestor with `transform`, `filter`, `backdrop-filter` or `will-change`. An absolute element's is its nearest ancestor that has one of those four or isn't static. With no such ancestor, it's the page.
+
+The rule has a limit: the model has no offsets, and its transforms shift nothing. So a box that's named may stay put. And one that isn't named may move, if it's a `relative` box with a `top`, say, or it loses a `translate`.
+
+**A typed `z-index` is capped, as in a browser.** A whole number of any length above 2147483647 counts as that, and one below -2147483648 counts as that. A note says so until the field is left, and the field then shows the capped number. What isn't a whole number or `auto` is refused. A link with a number past those two is damaged, and doesn't open.
 
 ### Proved of the model, for every page
 
