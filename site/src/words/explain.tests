@@ -22,6 +22,12 @@ test "a sealed menu is told which declarations sealed it" {
     ]
 }
 
+test "three seals read as a list" {
+  page = "0.body 1.header.sticky.z1.opacity 2.menu.absolute.z9999 1.banner.relative.z2"
+  expect told(page, :menu, :banner)[1]
+    == ".menu is sealed inside .header by position: sticky, z-index: 1 and opacity: 0.99, so its 9999 counts for nothing out here."
+}
+
 test "an ignored z-index is pointed out" {
   expect told("0.body 1.main.filter 2.banner 2.card.z5", :card, :banner) == [
     ".card is above .banner, though they don’t overlap.",
