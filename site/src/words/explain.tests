@@ -1,6 +1,7 @@
 import ../model/notation { literal }
 import ../model/paint
 import ../model/samples { sample }
+import ../model/style { Effect, Style }
 import ../model/verdict
 
 fn told(text: Str, a: Part, b: Part) -> List<Text> {
@@ -161,5 +162,20 @@ test "each sentence is true of the page, and a contest points out each ignored n
           == if is_ignored and involved.has(index) { 1 } else { 0 }
       }
     }
+  }
+}
+
+test "any number of seals are parted by commas, but for the last two" (drawn: Style) {
+  // An element has each effect only once.
+  style = Style { ..drawn, effects: Effect.all.filter(effect => drawn.effects.has(effect)) }
+  group = Node { depth: 1, part: :header, style }
+  document = Document.of([Node { depth: 0, part: :body }, group, Node { depth: 2, part: :menu }])
+    else panic("it's a tree")
+  found = verdict.between(document, :menu, :header) else panic("they get a verdict")
+  sentence = reasons(document, found)[0]
+  seals = style.seals()
+  for at, seal in seals {
+    lead = if at == 0 { " by " } else if at < seals.size - 1 { "`, " } else { "` and " }
+    expect sentence.contains("{lead}`{seal}`")
   }
 }
