@@ -1,5 +1,5 @@
 // Fixes in English. Code is marked with backticks.
-import ./explain { name }
+import ./explain { name, series }
 import ../model/document { Change }
 import ../model/fixes { Covering }
 import ../model/part { Part }
@@ -26,11 +26,6 @@ pub fn side_effects(swaps: [Covering]) -> Text {
 
   clauses = covered.map((upper, lowers) => "{upper.selector()} over {series(lowers)}")
   "Also puts {clauses.join("; ")}."
-}
-
-fn series(words: [Text]) -> Text {
-  last = words.size - 1
-  if last == 0 { words[0] } else { "{words[..last].join(", ")} and {words[last]}" }
 }
 
 test "each kind of change reads as something to do" {

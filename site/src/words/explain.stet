@@ -5,6 +5,12 @@ import ../model/verdict { Verdict }
 
 pub fn name(part: Part) -> Text { "`{part.selector()}`" }
 
+// One or more words, as in "a, b and c".
+pub fn series(words: [Text]) -> Text {
+  last = words.size - 1
+  if last == 0 { words[0] } else { "{words[..last].join(", ")} and {words[last]}" }
+}
+
 // What an element competes with, in a word. The body competes with nothing.
 pub fn level(node: Node) -> Text {
   if node.part == :body { return "" }
@@ -53,7 +59,7 @@ fn hosting(guest: Node, host: Node) -> Text {
 }
 
 fn sealing(member: Node, group: Node) -> Text {
-  seals = group.style.seals().map(seal => "`{seal}`").join(" and ")
+  seals = series(group.style.seals().map(seal => "`{seal}`"))
   "{name(member.part)} is sealed inside {name(group.part)} by {seals}"
 }
 
