@@ -37,6 +37,7 @@ section { padding-inline: clamp(0.5rem, 1.2vw, 2rem) }
 
 .bench :global(h3) { font: 700 0.95rem var(--font-sans) }
 .bench :global(h3 small) { margin-left: 0.3rem; color: var(--muted-foreground); font-size: 0.8rem; font-weight: 400 }
+.keys { margin-top: -0.55rem; font-size: 0.8rem }
 
 @media (max-width: 72rem) {
   .bench {

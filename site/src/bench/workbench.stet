@@ -25,6 +25,7 @@ pub view Workbench() {
       <Toolbar/>
       <div class="panel editing">
         <h3>"Elements " <small>"Drag one to move it"</small></h3>
+        <p class="keys muted">"Or select one, and press Alt, Shift and an arrow key."</p>
         <Elements
           document={state.document}
           selected={state.selected}

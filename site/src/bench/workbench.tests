@@ -114,6 +114,28 @@ test "wherever the line is drawn, no row but the body's ends up on the wrong sid
   }
 }
 
+test "the workbench names the keys that move an element, and each of them does" {
+  tab = open_tab("/")
+  tab.click("Skip to the workbench")
+  expect tab.has_text(css("#bench"), "Or select one, and press Alt, Shift and an arrow key.")
+
+  tab.click(row("glow"))
+  for (key, expected) in [
+    ("up", ".main .glow .banner .sticker .card .tooltip .chat"),
+    ("down", ".main .banner .sticker .glow .card .tooltip .chat"),
+    ("left", ".main .banner .sticker .card .tooltip .glow .chat"),
+  ] {
+    tab.press("alt+shift+{key}")
+    expect rows(tab) == "body .header .nav .menu {expected}"
+  }
+
+  // Going back into .main leaves the rows in order, so only the depth shows it.
+  level = css("#workbench [role=treeitem]:has([data-part=glow])")
+  expect tab.attribute(level, "aria-level") == "2"
+  tab.press("alt+shift+right")
+  expect tab.attribute(level, "aria-level") == "3"
+}
+
 test "each row of the tree sums up its element's style" {
   tab = open_tab("/")
   expect ["header", "menu", "card", "chat"].flat_map(
