@@ -6,14 +6,15 @@ pub type Position = static | relative | absolute | fixed | sticky
 pub const max_z_index = 2_147_483_647
 pub type ZIndex = Int where -max_z_index - 1 <= it <= max_z_index
 
-// Each of these seals an element. The values are ones that change nothing you can see.
-pub table Effect  | property: Literal | value: Literal {
-  opacity         | "opacity"         | "0.99"
-  transform       | "transform"       | "scale(1)"
-  filter          | "filter"          | "blur(0)"
-  backdrop_filter | "backdrop-filter" | "blur(8px)"
-  will_change     | "will-change"     | "transform"
-  isolation       | "isolation"       | "isolate"
+// Each of these seals an element. The values are ones that change nothing you can see. One that
+// `anchors` is also where the absolute and fixed boxes inside it are measured from.
+pub table Effect  | property: Literal | value: Literal | anchors: Bool {
+  opacity         | "opacity"         | "0.99"         | false
+  transform       | "transform"       | "scale(1)"     | true
+  filter          | "filter"          | "blur(0)"      | true
+  backdrop_filter | "backdrop-filter" | "blur(8px)"    | true
+  will_change     | "will-change"     | "transform"    | true
+  isolation       | "isolation"       | "isolate"      | false
 }
 
 pub fn Effect.declaration(self) -> Text { "{@property}: {@value}" }

@@ -1,0 +1,156 @@
+// Which boxes a change may move on a real page. In the model, each keeps its spot.
+import ./changes { holds, parent_of, precedes }
+import ./document { Change, Document }
+import ./part { Part }
+import ./style { Position, Style }
+
+// The elements to warn of, where `after` is `before` with the change made.
+pub fn displaced(before: Document, change: Change, after: Document) -> List<Part> {
+  proved require before.after(change) == after
+  claim are_displaced(before, change, after, result)
+
+  // A reader who isn't warned finds every box in its old parent, and placed as it was.
+  claim if result.is_empty() {
+    every part: Part {
+      parent_of(after, part) == parent_of(before, part)
+        and keeps_its_scheme(before, after, part)
+        and keeps_its_anchor(before, after, part)
+    }
+  }
+
+  is_uprooted = match change {
+    :move(..) => true
+    :set_position(part, position) =>
+      before.style_of(part) is some(style) and not are_placed_alike(style.position, position)
+    else => false
+  }
+
+  prove is_uprooted == (change is :move(..) or not keeps_its_scheme(before, after, change.part()))
+  if is_uprooted { [change.part()] } else { reanchored(before, after) }
+}
+
+fn reanchored(before: Document, after: Document) -> List<Part> {
+  proved require every part: Part { (before.find(part) is none) == (after.find(part) is none) }
+  claim every part: Part {
+    result.has(part) == not keeps_its_anchor(before, after, part)
+  }
+
+  claim is_in_order(before, result)
+
+  prove every part: Part {
+    keeps_its_anchor(before, after, part) == (anchor(before, part) == anchor(after, part))
+  } by {
+    if anchor(before, part) is some(outer) { prove is_anchored_to(before, part, outer) }
+    if anchor(after, part) is some(outer) { prove is_anchored_to(after, part, outer) }
+  }
+
+  var parts = List<Part>()
+  for at, node in before.nodes {
+    invariant is_in_order(before, parts)
+    invariant every part: Part {
+      parts.has(part)
+        == (before.find(part) is some(seen)
+          and seen < at
+          and not keeps_its_anchor(before, after, part))
+    }
+
+    if anchor(before, node.part) != anchor(after, node.part) { parts.push(node.part) }
+  }
+
+  parts
+}
+
+fn are_placed_alike(a: Position, b: Position) -> Bool {
+  a == b or (a is :static | :relative and b is :static | :relative)
+}
+
+// What an absolute or fixed element's offsets are measured from, which CSS calls its containing
+// block. The body stands for the page. No other element has an anchor.
+fn anchor(document: Document, part: Part) -> Part? {
+  claim every outer: Part { (result == outer) == is_anchored_to(document, part, outer) }
+
+  at = try document.find(part)
+  position = document.nodes[at].style.position
+  if position is not :absolute | :fixed { return none }
+  document.nodes[nearest_anchor(document, document.parent(at), position)].part
+}
+
+fn nearest_anchor(document: Document, at: Size, position: Position) -> Size {
+  require at < document.nodes.size
+  decreases at
+  claim result <= at and document.is_within(at, result)
+  claim result == 0 or can_anchor(document.nodes[result].style, position)
+  claim every nearer in result + 1..=at {
+    if document.is_within(at, nearer) { not can_anchor(document.nodes[nearer].style, position) }
+  }
+
+  claim never panics except ["deep recursion"]
+
+  style = document.nodes[at].style
+  if at == 0 or style.effects.any(effect => effect.anchors) { return at }
+  if position == :absolute and style.position != :static { return at }
+  nearest_anchor(document, document.parent(at), position)
+}
+
+// The rest is the rule, said of the elements by name. None of it runs.
+
+// `parts` has just the elements that the rule names, once each and in document order.
+pub spec fn are_displaced(
+  before: Document,
+  change: Change,
+  after: Document,
+  parts: [Part],
+) -> Bool {
+  (every part: Part { parts.has(part) == may_move(before, change, after, part) })
+    and is_in_order(before, parts)
+}
+
+spec fn is_in_order(document: Document, parts: [Part]) -> Bool {
+  every later in 0..parts.size {
+    every earlier in 0..later { precedes(document, parts[earlier], parts[later]) }
+  }
+}
+
+spec fn may_move(before: Document, change: Change, after: Document, part: Part) -> Bool {
+  if change is :move(..) or not keeps_its_scheme(before, after, change.part()) {
+    part == change.part()
+  } else {
+    not keeps_its_anchor(before, after, part)
+  }
+}
+
+// Going between static and relative isn't a new way of being placed.
+spec fn keeps_its_scheme(before: Document, after: Document, part: Part) -> Bool {
+  every position: Position {
+    if position is :absolute | :fixed | :sticky {
+      (before.style_of(part)?.position == position) == (after.style_of(part)?.position == position)
+    }
+  }
+}
+
+spec fn keeps_its_anchor(before: Document, after: Document, part: Part) -> Bool {
+  every outer: Part {
+    is_anchored_to(before, part, outer) == is_anchored_to(after, part, outer)
+  }
+}
+
+spec fn is_anchored_to(document: Document, part: Part, outer: Part) -> Bool {
+  is_possible_anchor(document, part, outer) and every other: Part {
+    if is_possible_anchor(document, part, other) { holds(document, other, outer) }
+  }
+}
+
+spec fn is_possible_anchor(document: Document, part: Part, outer: Part) -> Bool {
+  document.style_of(part) is some(style)
+    and style.position is :absolute | :fixed
+    and outer != part
+    and holds(document, outer, part)
+    and document.style_of(outer) is some(ancestor)
+    and (outer == :body or can_anchor(ancestor, style.position))
+}
+
+spec fn can_anchor(ancestor: Style, position: Position) -> Bool {
+  (any effect in ancestor.effects {
+    effect is :transform | :filter | :backdrop_filter | :will_change
+  }) or (position == :absolute and ancestor.position != :static)
+}
