@@ -23,3 +23,4 @@ li button:hover { border-color: var(--primary); background: color-mix(in srgb, v
 
 button small { line-height: 1.3; color: var(--muted-foreground); font-size: 0.8rem }
 button .clean { color: light-dark(#12703f, #74dba4) }
+button .caution { color: light-dark(#8a5200, var(--seal)) }

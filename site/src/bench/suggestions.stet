@@ -28,9 +28,12 @@ pub view Suggestions(document: Document, pair: (Part, Part)) {
         <li>
           <button class="plain" on.click={apply(fix.change)}>
             <span class="instruction"><Prose text={advice.instruction(fix.change)}/></span>
-            <small class.clean={fix.side_effects.is_empty()}>
+            <small class.clean={fix.side_effects.is_empty() and fix.displaced.is_empty()}>
               {advice.side_effects(fix.side_effects)}
             </small>
+            if advice.warning(fix.displaced) is some(warning) {
+              <small class="caution">{warning}</small>
+            }
           </button>
         </li>
       }

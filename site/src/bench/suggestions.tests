@@ -1,5 +1,8 @@
-import test_tabs { css, open_tab }
+import test_tabs { BrowserTab, css, open_tab }
+import ./link
+import ./state { Setup }
 import ./steps { headline, layers, shop_layers }
+import ../model/samples { sample }
 
 with test_tabs
 
@@ -10,8 +13,8 @@ test "the hidden menu's fixes are listed, gentlest first" {
   expect tab.texts(css(".suggestions li")) == [
     "Remove backdrop-filter from .header Also puts .menu over .sticker, .glow and .chat.",
     "Set z-index: 2 on .header Also puts .menu over .sticker and .glow.",
-    "Move .menu to the end of body Also puts .menu over .sticker, .glow and .chat.",
-    "Set position: static on .banner Also puts .tooltip over .banner.",
+    "Move .menu to the end of body Also puts .menu over .sticker, .glow and .chat. On a real page, this may move .menu.",
+    "Set position: static on .banner Also puts .tooltip over .banner. On a real page, this may move .sticker.",
   ]
 }
 
@@ -21,6 +24,64 @@ test "a fix that lowers a group owns up to all that rises over it" {
   )
   expect tab.texts(css(".suggestions li"))
     .has("Remove transform from .card Also puts .glow over .card and .tooltip.")
+}
+
+// Opens a link, and lists all of its fixes.
+fn fixes_for(tab: BrowserTab, query: Str) -> List<Text> {
+  tab.visit("/{query}")
+  if tab.count(css(".suggestions .link")) > 0 { tab.click(css(".suggestions .link")) }
+  tab.texts(css(".suggestions li"))
+}
+
+// What a fix says that it may move.
+fn warned_of(tab: BrowserTab, page: Str, instruction: Str) -> Text? {
+  shown = fixes_for(tab, "?page={page}&compare=menu.banner")
+  fix = shown.first_where(text => text.starts_with(instruction))
+    else panic("no fix is {instruction}")
+  try fix.cut_text(" On a real page, this may move ").1
+}
+
+test "a fix warns of the boxes whose anchor it takes away, and of no others" {
+  tab = open_tab("/")
+  rest = "2.menu.absolute.z9999+2.chat.fixed+1.banner.relative.z1"
+  transformed = "0.body+1.header.transform+{rest}"
+  expect warned_of(tab, transformed, "Remove transform from .header") == ".menu and .chat."
+  expect warned_of(tab, transformed, "Set position: static on .banner") is none
+  expect warned_of(tab, "0.body+1.header.relative.filter+{rest}", "Remove filter from .header")
+    == ".chat."
+  expect warned_of(tab, "0.body+1.header.relative.opacity+{rest}", "Remove opacity from .header")
+    is none
+}
+
+test "a fix that unpins or moves a box names it alone, and doesn't look harmless" {
+  tab = open_tab("/")
+  page = "0.body+1.header.relative+2.menu.absolute+1.banner.fixed"
+  expect warned_of(tab, page, "Move .header to the end of body") == ".header."
+  expect tab.texts(css(".suggestions li")).has(
+    "Set position: static on .banner No other overlap changes. On a real page, this may move .banner."
+  )
+  expect tab.count(css(".suggestions li:has(.clean)"), showing: "Set position: static on .banner")
+    == 0
+  expect tab.count(css(".suggestions li:has(.clean)"), showing: "Set z-index: 1 on .menu") == 1
+}
+
+test "each fix is drawn with its warning, and looks harmless only if it has nothing to own up to" {
+  set_time_limit(2m)
+  tab = open_tab("/")
+  for seed in 0..12 {
+    document = sample(u32(seed))
+    pair: (Part, Part) = if paint.covers(document, :menu, :banner) {
+      (:banner, :menu)
+    } else {
+      (:menu, :banner)
+    }
+
+    shown = fixes_for(tab, link.query_for(Setup { document, pair }))
+    expect shown.map(text => text.cut_text(" On a real page").1.map(rest => "On a real page{rest}"))
+      == fixes.to_lift(document, pair.0, pair.1).map(fix => advice.warning(fix.displaced))
+    expect tab.texts(css(".suggestions li:has(.clean)"))
+      == shown.filter(text => text.ends_with("No other overlap changes."))
+  }
 }
 
 test "every fix that's shown puts the menu on top when it's clicked" {

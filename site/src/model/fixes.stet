@@ -5,6 +5,7 @@ import ./likeness
 import ./paint { covers }
 import ./paint_proofs
 import ./part { Part }
+import ./placement
 import ./style { Effect, Position, ZIndex }
 
 part fixes_proofs
@@ -12,13 +13,15 @@ part fixes_proofs
 pub data Covering { upper: Part, lower: Part }
 
 // `side_effects` has the other overlapping pairs that trade places, as they'd be afterward.
-pub data Fix { change: Change, side_effects: List<Covering> }
+// `displaced` has the elements that it may move on a real page.
+pub data Fix { change: Change, side_effects: List<Covering>, displaced: List<Part> }
 
 // The gentlest fix of each kind for each element, with the gentlest of all first.
 pub fn to_lift(document: Document, chosen: Part, other: Part) -> List<Fix> {
   // Every suggested fix really puts the chosen element on top.
   claim every fix in result { lifts(document, fix.change, chosen, other) }
   claim every fix in result { owns_up(document, fix, chosen, other) }
+  claim every fix in result { warns(document, fix) }
 
   // Whatever single change would do that, just one fix of its kind is suggested.
   claim if not covers(document, chosen, other) { misses_none(document, result, chosen, other) }
@@ -66,6 +69,11 @@ spec fn owns_up(document: Document, fix: Fix, chosen: Part, other: Part) -> Bool
   }
 }
 
+spec fn warns(document: Document, fix: Fix) -> Bool {
+  document.after(fix.change) is some(changed)
+    and placement.are_displaced(document, fix.change, changed, fix.displaced)
+}
+
 spec fn turns_over(before: Document, after: Document, swap: Covering) -> Bool {
   swap.upper.overlap(swap.lower) is not none
     and covers(before, swap.lower, swap.upper)
@@ -75,6 +83,7 @@ spec fn turns_over(before: Document, after: Document, swap: Covering) -> Bool {
 fn all_that_work(document: Document, chosen: Part, other: Part) -> List<Fix> {
   claim every fix in result { lifts(document, fix.change, chosen, other) }
   claim every fix in result { owns_up(document, fix, chosen, other) }
+  claim every fix in result { warns(document, fix) }
   claim if not covers(document, chosen, other) { misses_none(document, result, chosen, other) }
 
   tries = candidates(document, chosen, other)
@@ -96,14 +105,14 @@ fn all_that_work(document: Document, chosen: Part, other: Part) -> List<Fix> {
 fn attempt(document: Document, change: Change, chosen: Part, other: Part) -> Fix? {
   claim (result is not none) == lifts(document, change, chosen, other)
   claim if result is some(fix) {
-    fix.change == change and owns_up(document, fix, chosen, other)
+    fix.change == change and owns_up(document, fix, chosen, other) and warns(document, fix)
   }
 
   changed = try document.after(change)
   if not covers(changed, chosen, other) { return none }
   side_effects =
     swaps(document, changed).filter(swap => swap != Covering { upper: chosen, lower: other })
-  Fix { change, side_effects }
+  Fix { change, side_effects, displaced: placement.displaced(document, change, changed) }
 }
 
 fn first_of_each_kind(fixes: [Fix]) -> List<Fix> {

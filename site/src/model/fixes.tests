@@ -18,10 +18,15 @@ test "a fix says which other overlapping pairs it swaps, and one that upsets oth
   document =
     literal("0.body 1.banner.relative.z3 1.tooltip.absolute.z2 1.chat.fixed.z2 1.menu.absolute.z1")
   expect to_lift(document, :menu, :banner)[..2] == [
-    Fix { change: :set_z_index(:menu, 3), side_effects: [Covering { upper: :menu, lower: :chat }] },
+    Fix {
+      change: :set_z_index(:menu, 3),
+      side_effects: [Covering { upper: :menu, lower: :chat }],
+      displaced: [],
+    },
     Fix {
       change: :set_z_index(:banner, none),
       side_effects: [Covering { upper: :tooltip, lower: :banner }],
+      displaced: [],
     },
   ]
   expect to_lift(document, :menu, :banner)[2..]

@@ -28,6 +28,13 @@ pub fn side_effects(swaps: [Covering]) -> Text {
   "Also puts {clauses.join("; ")}."
 }
 
+pub fn warning(displaced: [Part]) -> Text? {
+  claim (result is none) == displaced.is_empty()
+
+  if displaced.is_empty() { return none }
+  "On a real page, this may move {series(displaced.map(part => part.selector()))}."
+}
+
 test "each kind of change reads as something to do" {
   changes: List<Change> = [
     :set_position(:nav, :fixed),
@@ -57,4 +64,9 @@ test "side effects are gathered by what rises" {
     Covering { upper: :menu, lower: :main },
   ]
   expect side_effects(swaps) == "Also puts .menu over .chat and .main; .card over .glow."
+}
+
+test "a warning names what may move" {
+  expect warning([:banner]) == "On a real page, this may move .banner."
+  expect warning([:menu, :glow, :chat]) == "On a real page, this may move .menu, .glow and .chat."
 }
