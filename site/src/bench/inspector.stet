@@ -2,7 +2,8 @@
 import ./state
 import ../model/document { Change }
 import ../model/part { Part }
-import ../model/style { Effect, Position, Style, ZIndex }
+import ../model/style { Effect, Position, Style }
+import ../model/typed
 import ../ui/prose { Name }
 
 pub view Inspector(part: Part, style: Style) {
@@ -36,9 +37,15 @@ pub view Inspector(part: Part, style: Style) {
   </div>
 }
 
-// The page follows each key. What isn't a z-index changes nothing, and goes when the field is left.
+// The page follows each key. What isn't a z-index changes nothing. Once the field is left, it shows
+// what the element really has.
 view ZIndexField(part: Part, style: Style) {
-  live is_invalid = state.typed_text is some(text) and parse(text) is none
+  live entry = typed.read(state.typed_text else "")
+  live is_invalid = @entry is none
+
+  fn enter(text: Str) {
+    state.type(text, typed.read(text).map(valid => Change.set_z_index(part, valid.z_index())))
+  }
 
   <label>
     "z-index"
@@ -47,22 +54,16 @@ view ZIndexField(part: Part, style: Style) {
       autocomplete="off"
       aria-invalid={@is_invalid}
       value={state.typed_text else (if style.z_index is some(z_index) { "{z_index}" } else { "" })}
-      on.input={state.type(value, parse(value).map(z_index => Change.set_z_index(part, z_index)))}
+      on.input={enter(value)}
       on.blur={state.finish_typing()}
     />
   </label>
   if @is_invalid {
-    <small class="danger" role="alert">
-      "Use auto, or a whole number within about ±2.1 billion."
-    </small>
-  } else if style.ignores_z_index() {
-    <small>"It’s ignored while the position is static."</small>
+    <small class="danger" role="alert">"Use auto, or a whole number."</small>
+  } else {
+    if @entry is some(:capped(limit)) {
+      <small role="status">"A browser caps it at {limit}."</small>
+    }
+    if style.ignores_z_index() { <small>"It’s ignored while the position is static."</small> }
   }
-}
-
-// The inner none is `auto`.
-fn parse(text: Str) -> ZIndex?? {
-  word = text.trim().lower_ascii()
-  if word == "" or word == "auto" { return some(none) }
-  some(some(try ZIndex.of(try word.to_int())))
 }

@@ -1,16 +1,80 @@
 import random
-import test_tabs { css, open_blank_tab, open_tab, wait }
-import ./steps { row, rows }
+import test_tabs { BrowserTab, css, open_blank_tab, open_tab, wait }
+import ./steps { headline, row, rows }
 
 with test_tabs
 
 test "a number that's refused as it's typed leaves none of its digits on the page" {
   tab = open_tab("/")
   tab.click(row("chat"))
-  tab.type("z-index", "2147483648")
+  tab.type("z-index", "2147483648.5")
   expect tab.is_visible(css(".inspector [role=alert]"))
   tab.press("tab")
   expect tab.value("z-index") == "50" and tab.is_disabled("Undo")
+}
+
+const rival_at_the_limit =
+  "/?page=0.body+1.menu.absolute.z1+1.banner.relative.z2147483647&compare=menu.banner"
+
+fn notes(tab: BrowserTab) -> List<Text> { tab.texts(css(".inspector small")) }
+
+fn menus_number(tab: BrowserTab) -> List<Text> {
+  tab.texts(css("#workbench .label.part-menu tspan"))
+}
+
+test "an enormous number is capped, ties with the largest, and is one step of Undo" {
+  tab = open_tab(rival_at_the_limit)
+  tab.type("z-index", "99999999999")
+  expect tab.value("z-index") == "99999999999"
+  expect notes(tab) == ["A browser caps it at 2147483647."]
+  expect headline(tab) == ".banner covers .menu."
+  expect tab.has_text(
+    css("#workbench .reasons"),
+    ".menu and .banner both count as 2147483647. The tie goes to .banner,",
+  )
+
+  tab.press("tab")
+  expect tab.value("z-index") == "2147483647" and notes(tab).is_empty()
+  tab.click("Undo")
+  expect tab.value("z-index") == "1"
+}
+
+// A page's numbers are JavaScript's, so these also cross 2^53 and 2^63.
+test "a number of any length is capped at its own end, and only then has a note" {
+  tab = open_tab(rival_at_the_limit)
+  for (text, counted) in [
+    ("9".repeat(400), "2147483647"),
+    ("-2147483649", "-2147483648"),
+    ("9007199254740993", "2147483647"),
+    ("-9223372036854775808", "-2147483648"),
+    ("9223372036854775808", "2147483647"),
+    ("-" + "9".repeat(400), "-2147483648"),
+    ("2147483647", "2147483647"),
+    ("-2147483648", "-2147483648"),
+  ] {
+    tab.type("z-index", "")
+    tab.paste("z-index", text)
+    expect menus_number(tab) == [counted]
+    expect notes(tab) == if text == counted { [] } else { ["A browser caps it at {counted}."] }
+    tab.press("tab")
+    expect tab.value("z-index") == counted and notes(tab).is_empty()
+  }
+}
+
+test "an enormous fraction is refused, and leaves the number from before its first key" {
+  tab = open_tab(rival_at_the_limit)
+  tab.type("z-index", "99999999999.5")
+  expect notes(tab) == ["Use auto, or a whole number."] and menus_number(tab) == ["1"]
+  tab.press("tab")
+  expect tab.value("z-index") == "1"
+}
+
+test "a static element's enormous number is said to be both capped and ignored" {
+  tab = open_tab("/")
+  tab.click(row("nav"))
+  tab.type("z-index", "99999999999")
+  expect notes(tab)
+    == ["A browser caps it at 2147483647.", "It’s ignored while the position is static."]
 }
 
 // A finger's drag leaves the focus in the field.
@@ -39,8 +103,14 @@ data Record { past: List<Text> = [], now: Text = "", future: List<Text> = [] }
 
 // What entering `text` all at once does.
 fn Record.entering(self, text: Str) -> Record {
-  if text == @now or (text != "" and text.to_int() is none) { return self }
-  Record { past: @past + [@now], now: text }
+  counted = if text == "" {
+    ""
+  } else {
+    number = text.to_int() else return self
+    "{number.clamp(-2_147_483_648, 2_147_483_647)}"
+  }
+
+  if counted == @now { self } else { Record { past: @past + [@now], now: counted } }
 }
 
 // Events are fired at the buttons so that the field keeps the focus, as a browser may let it.
@@ -49,9 +119,13 @@ test "a run of keys does what its last text would alone, and anything else ends 
   tab = open_tab("/")
   tab.focus("z-index")
   var rng = random.new(8), record = Record {}, before_run = Record {}, text = ""
-  for _ in 0..120 {
-    choice = rng.below(10)
-    if choice < 7 {
+  for _ in 0..150 {
+    choice = rng.below(11)
+    if choice == 10 and text.size <= 3 {
+      tab.paste("z-index", "9999999999")
+      text = "{text}9999999999"
+      record = before_run.entering(text)
+    } else if choice < 7 {
       key = if text.size > 3 or choice < 3 { "backspace" } else { ["1", "9", "7", "-"][choice - 3] }
       tab.press(key)
       text = if key == "backspace" { text.first_bytes(max(text.size - 1, 0)) } else { text + key }

@@ -47,7 +47,7 @@ test "a typed number is one step of Undo, and so is the next" {
 test "what isn't a z-index is refused, and doesn't follow the selection" {
   tab = open_tab("/")
   tab.click(row("banner"))
-  for text in ["top", "1.5", "2147483648"] {
+  for text in ["top", "1.5", "2147483648.5"] {
     tab.paste("z-index", text)
     expect tab.is_visible(css(".inspector [role=alert]"))
     tab.click(row("nav"))
