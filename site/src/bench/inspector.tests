@@ -154,3 +154,16 @@ test "a run of keys does what its last text would alone, and anything else ends 
     expect tab.is_disabled("Redo") == record.future.is_empty()
   }
 }
+
+test "a checkbox takes the click that leaves the field, though a note goes with that" {
+  tab = open_tab("/")
+  for text in ["5", "top", "99999999999"] {
+    tab.type("z-index", text)
+    tab.hover("opacity")
+    tab.pointer_down()
+    wait(100ms)
+    tab.pointer_up()
+    expect tab.is_checked("opacity")
+    tab.click("Start over")
+  }
+}
