@@ -167,3 +167,28 @@ test "a checkbox takes the click that leaves the field, though a note goes with 
     tab.click("Start over")
   }
 }
+
+// How far down the workbench each of its controls is.
+fn heights(tab: BrowserTab) -> List<F64> {
+  top = tab.bounding_box(css("#bench")).y
+  tab.bounding_boxes(css("#bench :is(button, input, select, [role=treeitem])"))
+    .map(box => box.y - top)
+}
+
+test "leaving the field moves no control, whatever it holds and however wide the window is" {
+  set_time_limit(2m)
+  tab = open_tab("/")
+  for width in [1280, 900, 320] {
+    tab.resize(width, 600)
+    for name in ["header", "nav"] {
+      tab.click(row(name))
+      for text in ["5", "top", "-99999999999"] {
+        tab.type("z-index", "")
+        tab.paste("z-index", text)
+        while_typing = heights(tab)
+        tab.press("tab")
+        expect heights(tab) == while_typing
+      }
+    }
+  }
+}
