@@ -58,12 +58,13 @@ view ZIndexField(part: Part, style: Style) {
       on.blur={state.finish_typing()}
     />
   </label>
-  if @is_invalid {
-    <small class="danger" role="alert">"Use auto, or a whole number."</small>
-  } else {
-    if @entry is some(:capped(limit)) {
-      <small role="status">"A browser caps it at {limit}."</small>
+  if style.ignores_z_index() { <small>"It’s ignored while the position is static."</small> }
+  <div class="typing-note">
+    if @is_invalid {
+      <small class="danger" role="alert">"Use auto, or a whole number."</small>
     }
-    if style.ignores_z_index() { <small>"It’s ignored while the position is static."</small> }
-  }
+    <div role="status">
+      if @entry is some(:capped(limit)) { <small>"A browser caps it at {limit}."</small> }
+    </div>
+  </div>
 }

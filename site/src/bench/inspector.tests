@@ -74,7 +74,7 @@ test "a static element's enormous number is said to be both capped and ignored" 
   tab.click(row("nav"))
   tab.type("z-index", "99999999999")
   expect notes(tab)
-    == ["A browser caps it at 2147483647.", "It’s ignored while the position is static."]
+    == ["It’s ignored while the position is static.", "A browser caps it at 2147483647."]
 }
 
 // A finger's drag leaves the focus in the field.
