@@ -11,7 +11,7 @@ Each tab keeps its workbench's page and pair through a reload, though not its Un
 It's written in Stet, whose pages are experimental, and it has only been tried in Chromium. These need Node 22.15 or later, and the tests need Chromium.
 
     stet run --watch    # serves it at http://127.0.0.1:8080
-    stet test           # runs the tests
+    stet test           # runs the tests, and with --scripts those in site/test too
     stet prove          # proves the claims
     stet release        # writes the site to site/dist
 
@@ -40,11 +40,13 @@ The rule has a limit: the model has no offsets, and its transforms shift nothing
 - Every suggested fix can be made, and puts the chosen element after the other in the paint order. That holds because each is tried before it's suggested.
 - No fix is missed. Whenever any single change would reverse a comparison, just one fix of that kind is suggested for that element. The kinds are a position, a `z-index`, adding an effect, removing a particular effect, and a move.
 - A fix's side effects are all the other overlapping pairs that trade places, and no others.
+- Every fix lists just the elements that the rule above says it may move, once each and in document order, and there are words of warning for any list that isn't empty. If it's empty, every element keeps its parent and its anchor, and no position changes but between `static` and `relative`.
+- A typed whole number of any length is read as itself, or as the cap that it's past, and is marked as capped only then. Anything else but `auto` or a blank is refused.
 - The layers that the picture is drawn from are in paint order.
 
 Working out the order, a verdict, a change or the fixes always ends, without a panic. The proofs suppose that the stack and memory don't run out, and a page has at most eleven elements.
 
-**Where the proofs stop.** They take as given what seals an element, what level a style has, where each box lies and which boxes overlap. They begin at a change, so turning a drop or a typed number into one is only tested. They end at the values that a view is handed, and say nothing of what it draws.
+**Where the proofs stop.** They take as given what seals an element, what level a style has, where each box lies and which boxes overlap. They begin at a change or a typed text, so turning a drop, or a number that's been read, into a change is only tested. They end at the values that a view is handed, and say nothing of what it draws. The rule for a warning is taken as given too, and no test measures what really moves in a browser.
 
 ### Checked as it runs
 
@@ -53,16 +55,18 @@ That a page is one tree, with no element twice, is checked whenever one is read 
 ### Only tested
 
 - That the model is CSS, which includes what seals and what level a style has. Generated pages, whose elements have up to three effects, are compared with a separate version of the CSS specification's steps. Sixty of them, and each seal by itself, are compared with real elements in Chromium.
+- That the caps are a browser's. Numbers of up to 100,000 digits are compared with what Chromium makes of the same text.
+- That "Check with my browser" says when it disagrees. Extra style rules make Chromium give every order of three elements, and leave each one out.
 - That the picture shows those layers. Its shapes are read back in every chapter and on twelve generated pages, and each box is measured against the model's. No test looks at its pixels.
 - That a fix is the gentlest of its kind, that the gentlest come first, and that a side effect is listed only once.
 - That the method in the essay's closing steps gives the model's answer, and that an explanation's sentences are true of its page. Both are tried on every pair of generated pages.
-- All else that's drawn or put into words, which includes the lines of ancestors, the fixes and the groups' cases on the screen, and the controls, Undo, links, reloads and puzzles.
+- All else that's drawn or put into words, which includes the lines of ancestors, the fixes with their warnings and colors, the note on a capped number and the groups' cases on the screen, and the controls, Undo, links, reloads and puzzles.
 
 ## The code
 
 | In site/src | |
 |-|-|
-| model | The rules and their proofs, with no vars or views. Start at paint.stet. changes.stet says what a change has to do, and likeness.stet what a comparison depends on |
+| model | The rules and their proofs, with no vars or views. Start at paint.stet. changes.stet says what a change has to do, likeness.stet what a comparison depends on, and placement.stet what a fix may move |
 | words | Verdicts, fixes and documents as text |
 | stage | The tilting picture, in SVG |
 | ui | Views that the essay and the workbench share |
