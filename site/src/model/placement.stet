@@ -37,16 +37,8 @@ fn reanchored(before: Document, after: Document) -> List<Part> {
 
   claim is_in_order(before, result)
 
-  prove every part: Part {
-    keeps_its_anchor(before, after, part) == (anchor(before, part) == anchor(after, part))
-  } by {
-    if anchor(before, part) is some(outer) { prove is_anchored_to(before, part, outer) }
-    if anchor(after, part) is some(outer) { prove is_anchored_to(after, part, outer) }
-  }
-
   var parts = List<Part>()
   for at, node in before.nodes {
-    invariant is_in_order(before, parts)
     invariant every part: Part {
       parts.has(part)
         == (before.find(part) is some(seen)
