@@ -17,17 +17,36 @@ It's written in Stet, whose pages are experimental, and it has only been tried i
 
 ## The rules
 
-The model follows CSS's paint order for plain blocks. An element is *sealed* if it's `fixed` or `sticky`, if it's positioned and has a `z-index`, or if it has one of six effects, such as `opacity`. A static element's `z-index` is ignored. Each box keeps its spot however it's styled or moved, and the body can't be changed. It stands for the root, which in real CSS is `html`. Flex and grid items, floats, text, clipping and the top layer are left out, and the essay says so.
+The model follows CSS's paint order for plain blocks. An element is *sealed* if it's `fixed` or `sticky`, if it's positioned and has a `z-index`, or if it has one of thirteen effects, such as `opacity`. A static element's `z-index` is ignored. Each box keeps its spot however it's styled or moved, and the body can't be changed. It stands for the root, which in real CSS is `html`. Flex and grid items, floats, text, clipping and the top layer are left out, and the essay says so.
 
 **A fix warns of what it may move on a real page,** and then isn't colored as harmless.
 
 - A move names the element that's moved. So does a change of position, unless it's between `static` and `relative`. Its descendants aren't named.
 - Any other fix names each element whose *anchor* it changes, in document order. If there's none, there's no warning.
-- Only `absolute` and `fixed` elements have an anchor. A fixed element's is its nearest ancestor with `transform`, `filter`, `backdrop-filter` or `will-change`. An absolute element's is its nearest ancestor that has one of those four or isn't static. With no such ancestor, it's the page.
+- Only `absolute` and `fixed` elements have an anchor. A fixed element's is its nearest ancestor with `transform`, `filter`, `backdrop-filter`, `perspective`, `translate`, `rotate` or `scale`, or a `will-change` that names one. An absolute element's is its nearest ancestor that has one of those or isn't static. With no such ancestor, it's the page.
 
 The rule has a limit: the model has no offsets, and its transforms shift nothing. So a box that's named may stay put. And one that isn't named may move, if it's a `relative` box with a `top`, say, or it loses a `translate`.
 
 **A typed `z-index` is capped, as in a browser.** A whole number of any length above 2147483647 counts as that, and one below -2147483648 counts as that. A note says so until the field is left, and the field then shows the capped number. What isn't a whole number or `auto` is refused. A link with a number past those two is damaged, and doesn't open.
+
+### A reader's own page
+
+"Use my own page" opens a text box that holds the workbench's page as nested CSS, to copy, edit or replace.
+
+- **Each rule is an element,** and a rule inside it is its child. There are 1 to 24. A selector is one class, id or tag, with a name of up to 40 ASCII letters, digits, hyphens and underscores. None comes twice, and none is `body` or `html`.
+- **Comments, strings, spacing, letter case, repeats and `!important`** work as in CSS. A `z-index` is capped as when it's typed.
+- **What seals.** `opacity` does below 1 or 100%, `isolation` as `isolate`, and `mix-blend-mode` unless it's `normal`. `transform`, `filter`, `backdrop-filter`, `clip-path`, `mask-image`, `perspective`, `translate`, `rotate` and `scale` do unless they're `none`. `will-change` does if it names any of those.
+- **What's skipped.** Every other property is, and so is any other name in `will-change` but `auto`. A note lists them, and warns of those that begin with `display`, `float`, `overflow`, `contain` or `mask`.
+- **What's refused.** Broken syntax, at-rules, other selectors and too many rules are. So is a `position`, `z-index`, `opacity` or `isolation` that isn't one of its plain keywords or numbers, and `var()` or a keyword such as `inherit` in any property that counts. A refusal gives the line and the reason, and changes nothing.
+- **Other values are taken on trust.** So `transform: banana` seals here, though a browser would drop it.
+- **Loading** a different page is one step of Undo. The pair stays if both names remain, and otherwise is the last two elements, counting the body.
+- **The boxes** keep their pictures and spots if all the names are the shop's. Otherwise they're plain, and all overlap each other.
+
+These must always hold:
+
+- The box's text, and the link, load back as the very page that's on the workbench.
+- A loaded page stacks as a browser stacks that CSS without what was skipped, and every rule about the paint order and the fixes holds for it.
+- Nothing that's pasted or linked is ever run or fetched.
 
 ### Proved of the model, for every page
 
