@@ -156,7 +156,7 @@ test "a drag that's called off changes nothing" {
 
 test "the body has no styles to change" {
   tab = open_tab("/")
-  expect tab.count(css(".inspector input")) == 7
+  expect tab.count(css(".inspector input")) == 14
   tab.click(row("body"))
   expect tab.count(css(".inspector input")) == 0
 }

@@ -22,6 +22,11 @@ const positions: List<Position> = [
 
 const z_indexes: List<ZIndex?> = [none, none, none, -1, 0, 1, 2, 10, 100, 9999]
 
+// The everyday ones. The rest are only on the workbench.
+const effects: List<Effect> = [
+  :opacity, :transform, :filter, :backdrop_filter, :will_change, :isolation,
+]
+
 const max_redraws = 20
 
 pub fn deal(seed: u32) -> Question {
@@ -59,9 +64,7 @@ fn draw_style(edit rng: random.Rng) -> Style {
     z_index: z_indexes[rng.below(z_indexes.size)],
   }
 
-  if rng.below(5) == 0 {
-    style.set_effect(Effect.all[rng.below(Effect.all.size)], true)
-  }
+  if rng.below(5) == 0 { style.set_effect(effects[rng.below(effects.size)], true) }
 
   style
 }
@@ -87,4 +90,9 @@ test "neither the numbers nor the order of the buttons give puzzles away" {
   dealt = List.filled_by(400, seed => deal(u32(seed)))
   expect 160 < dealt.count(is_upset) < 280
   expect 140 < dealt.count(question => question.answer() == question.pair.0) < 260
+}
+
+test "a seed deals the puzzle that it always has" {
+  expect notation.write(deal(6).document)
+    == "0.body 1.main.fixed.z10 2.card.z9999.backdrop_filter 3.glow.z100.opacity"
 }

@@ -26,10 +26,16 @@ test "a new position names the element alone, unless it's between static and rel
   }
 }
 
-test "four effects anchor the absolute and fixed boxes inside them, and no others" {
+test "eight effects anchor the absolute and fixed boxes inside them, and no others" {
   inside = "2.chat.fixed 2.nav 3.menu.absolute 2.card.relative 2.banner.sticky 1.glow.absolute"
   for effect in Effect.all {
-    expected: List<Part> = if effect is :opacity | :isolation { [] } else { [:chat, :menu] }
+    expected: List<Part> = if effect is :opacity | :isolation | :mix_blend_mode | :clip_path
+        | :mask_image {
+      []
+    } else {
+      [:chat, :menu]
+    }
+
     expect named("0.body 1.header {inside}", :set_effect(:header, effect, true)) == expected
     expect named("0.body 1.header.{effect.name} {inside}", :set_effect(:header, effect, false))
       == expected

@@ -6,15 +6,22 @@ pub type Position = static | relative | absolute | fixed | sticky
 pub const max_z_index = 2_147_483_647
 pub type ZIndex = Int where -max_z_index - 1 <= it <= max_z_index
 
-// Each of these seals an element. The values are ones that change nothing you can see. One that
+// Each of these seals an element. The values are ones that neither move nor hide its box. One that
 // `anchors` is also where the absolute and fixed boxes inside it are measured from.
-pub table Effect  | property: Literal | value: Literal | anchors: Bool {
-  opacity         | "opacity"         | "0.99"         | false
-  transform       | "transform"       | "scale(1)"     | true
-  filter          | "filter"          | "blur(0)"      | true
-  backdrop_filter | "backdrop-filter" | "blur(8px)"    | true
-  will_change     | "will-change"     | "transform"    | true
-  isolation       | "isolation"       | "isolate"      | false
+pub table Effect  | property: Literal | value: Literal                | anchors: Bool {
+  opacity         | "opacity"         | "0.99"                        | false
+  transform       | "transform"       | "scale(1)"                    | true
+  filter          | "filter"          | "blur(0)"                     | true
+  backdrop_filter | "backdrop-filter" | "blur(8px)"                   | true
+  will_change     | "will-change"     | "transform"                   | true
+  isolation       | "isolation"       | "isolate"                     | false
+  mix_blend_mode  | "mix-blend-mode"  | "multiply"                    | false
+  clip_path       | "clip-path"       | "inset(0)"                    | false
+  mask_image      | "mask-image"      | "linear-gradient(#000, #000)" | false
+  perspective     | "perspective"     | "800px"                       | true
+  translate       | "translate"       | "0"                           | true
+  rotate          | "rotate"          | "0deg"                        | true
+  scale           | "scale"           | "1"                           | true
 }
 
 pub fn Effect.declaration(self) -> Text { "{@property}: {@value}" }
