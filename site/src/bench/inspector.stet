@@ -23,14 +23,16 @@ pub view Inspector(part: Part, style: Style) {
       </div>
       <div class="effects">
         for effect in Effect.all {
-          <label title={effect.declaration()}>
+          applied = style.applied(effect)
+          <label title={(applied else effect.usual()).declaration()}>
             <input
               type="checkbox"
-              checked={style.effects.has(effect)}
+              checked={applied is not none}
               on.change={state.make(:set_effect(part, effect, checked))}
             />
             {effect.property}
           </label>
+          if applied is some(ticked) { <code>{ticked.value}</code> }
         }
       </div>
     }

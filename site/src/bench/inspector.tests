@@ -192,3 +192,13 @@ test "leaving the field moves no control, whatever it holds and however wide the
     }
   }
 }
+
+test "each ticked effect shows its value" {
+  tab = open_tab("/")
+  values = css(".inspector .effects code")
+  expect tab.texts(values) == ["blur(8px)"]
+  tab.click("rotate")
+  tab.click("opacity")
+  tab.click("backdrop-filter")
+  expect tab.texts(values) == ["0.99", "0deg"]
+}

@@ -3,6 +3,7 @@ import browser
 import ../model/document { Document }
 import ../model/paint
 import ../model/part { Part }
+import ../model/style { Applied, Style }
 
 // The caller starts this view over for each document, so an answer is never left from another.
 pub view SecondOpinion(mock: Document) {
@@ -33,7 +34,7 @@ fn agrees(mock: Document, seen: [Part]) -> Bool {
 // point from the top down, which is the paint order backward.
 fn ask_browser(mock: Document) -> List<Part> {
   boxes = build(mock)
-  style(boxes[0], ["position: fixed", "top: 0", "left: 0", "opacity: 0"])
+  declare(boxes[0], ["position: fixed", "top: 0", "left: 0", "opacity: 0"])
   _ = window.document.document_element.append_child(boxes[0])
   hits = window.document.elements_from_point(4, 4)
   boxes[0].remove()
@@ -47,8 +48,8 @@ fn build(mock: Document) -> List<HTMLDivElement> {
     box.set_attribute("data-probe", node.part.name)
 
     // The margin gives back the room that the box takes, so that the next one lands on it.
-    style(box, ["width: 8px", "height: 8px", "margin: 0 0 -8px"])
-    style(box, node.style.declarations())
+    declare(box, ["width: 8px", "height: 8px", "margin: 0 0 -8px"])
+    declare(box, for_probe(node.style).declarations())
     if at > 0 { _ = boxes[mock.parent(at)].append_child(box) }
     boxes.push(box)
   }
@@ -56,7 +57,19 @@ fn build(mock: Document) -> List<HTMLDivElement> {
   boxes
 }
 
-fn style(box: HTMLDivElement, declarations: [Text]) {
+// A reader's value could fetch a file, or shift or clip its box away from the point that's tried.
+// So the browser is only asked whether it would take that value, and the usual one stands in.
+fn for_probe(wanted: Style) -> Style {
+  accepted = wanted.effects.filter(applied => CSS.supports(applied.effect.property, applied.value))
+  Style { ..wanted, effects: accepted.map(made_harmless) }
+}
+
+fn made_harmless(applied: Applied) -> Applied {
+  // These two hold only a number, or the names of effects.
+  if applied.effect is :opacity | :will_change { applied } else { applied.effect.usual() }
+}
+
+fn declare(box: HTMLDivElement, declarations: [Text]) {
   for declaration in declarations {
     (property, value) = declaration.cut(':')
     box.style.set_property(property, value)

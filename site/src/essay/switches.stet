@@ -11,7 +11,7 @@ fn Switch.is_on(self, document: Document) -> Bool { document.after(@on) == docum
 
 pub fn effect_switch(part: Part, effect: Effect) -> Switch {
   Switch {
-    label: "`{part.selector()}` `{effect.declaration()}`",
+    label: "`{part.selector()}` `{effect.usual().declaration()}`",
     on: :set_effect(part, effect, true),
     off: :set_effect(part, effect, false),
   }

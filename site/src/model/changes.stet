@@ -52,7 +52,14 @@ pub spec fn is_restyled(was: Style, change: Change, now: Style) -> Bool {
     :set_z_index(_, z_index) => now == Style { ..was, z_index }
     :set_effect(_, effect, is_on) => now == Style { ..was, effects: now.effects }
       and every other: Effect {
-        now.effects.has(other) == if other == effect { is_on } else { was.effects.has(other) }
+        now.applied(other)
+          == if other != effect {
+            was.applied(other)
+          } else if is_on {
+            some(was.applied(effect) else effect.usual())
+          } else {
+            none
+          }
       }
     :move(..) => now == was
   }

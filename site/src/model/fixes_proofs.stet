@@ -83,8 +83,8 @@ proof fn stand_ins_look_alike(
   }
 
   if change is :set_effect(part, effect, _) {
-    prove one.style_of(part) is some(first) and first.effects.has(effect)
-    prove two.style_of(part) is some(second) and second.effects.has(:isolation)
+    prove one.style_of(part) is some(first) and first.applied(effect) is not none
+    prove two.style_of(part) is some(second) and second.applied(:isolation) is not none
   }
 
   prove every part: Part {

@@ -20,7 +20,7 @@ fn write_node(node: Node) -> Text {
   var text = "{node.depth}.{node.part.name}"
   if node.style.position != :static { text.add(".{node.style.position.name}") }
   if node.style.z_index is some(z_index) { text.add(".z{z_index}") }
-  for effect in node.style.effects { text.add(".{effect.name}") }
+  for applied in node.style.effects { text.add(".{applied.effect.name}") }
   text
 }
 

@@ -79,7 +79,10 @@ fn nearest_anchor(document: Document, at: Size, position: Position) -> Size {
   claim never panics except ["deep recursion"]
 
   style = document.nodes[at].style
-  if at == 0 or style.effects.any(effect => effect.anchors) { return at }
+  if at == 0 or style.effects.any(applied => applied.acts_as().any(effect => effect.anchors)) {
+    return at
+  }
+
   if position == :absolute and style.position != :static { return at }
   nearest_anchor(document, document.parent(at), position)
 }
@@ -142,7 +145,10 @@ spec fn is_possible_anchor(document: Document, part: Part, outer: Part) -> Bool 
 }
 
 spec fn can_anchor(ancestor: Style, position: Position) -> Bool {
-  (any effect in ancestor.effects {
-    effect is :transform | :filter | :backdrop_filter | :will_change
+  (any applied in ancestor.effects {
+    any effect in applied.acts_as() {
+      effect is :transform | :filter | :backdrop_filter | :perspective | :translate | :rotate
+        | :scale
+    }
   }) or (position == :absolute and ancestor.position != :static)
 }

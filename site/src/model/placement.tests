@@ -1,5 +1,6 @@
 import ./notation { literal }
-import ./style { Effect }
+import ./document { Node }
+import ./style { Applied, Effect }
 
 fn named(page: Str, change: Change) -> List<Part> {
   before = literal(page)
@@ -55,4 +56,20 @@ test "an element isn't its own anchor, and a z-index anchors nothing" {
   page = "0.body 1.header.fixed.transform.z1 2.menu.absolute"
   expect named(page, :set_effect(:header, :transform, false)).is_empty()
   expect named(page, :set_z_index(:header, none)).is_empty()
+}
+
+test "will-change anchors only if an effect that it names would" {
+  for (value, anchors) in [
+    ("opacity", false),
+    ("clip-path, isolation", false),
+    ("scale", true),
+    ("opacity, Filter", true),
+  ] {
+    var nodes = literal("0.body 1.header 2.menu.absolute").nodes
+    nodes[1].style.effects = [Applied { effect: :will_change, value }]
+    before = Document.of(nodes) else panic("it's a tree")
+    removal = Change.set_effect(:header, :will_change, false)
+    after = before.after(removal) else panic("the change can be made")
+    expect displaced(before, removal, after) == if anchors { [Part.menu] } else { [] }
+  }
 }

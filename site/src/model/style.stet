@@ -7,13 +7,14 @@ pub const max_z_index = 2_147_483_647
 pub type ZIndex = Int where -max_z_index - 1 <= it <= max_z_index
 
 // Each of these seals an element. The values are ones that neither move nor hide its box. One that
-// `anchors` is also where the absolute and fixed boxes inside it are measured from.
+// `anchors` is also where the absolute and fixed boxes inside it are measured from, which for
+// `will-change` is up to the effects that it names.
 pub table Effect  | property: Literal | value: Literal                | anchors: Bool {
   opacity         | "opacity"         | "0.99"                        | false
   transform       | "transform"       | "scale(1)"                    | true
   filter          | "filter"          | "blur(0)"                     | true
   backdrop_filter | "backdrop-filter" | "blur(8px)"                   | true
-  will_change     | "will-change"     | "transform"                   | true
+  will_change     | "will-change"     | "transform"                   | false
   isolation       | "isolation"       | "isolate"                     | false
   mix_blend_mode  | "mix-blend-mode"  | "multiply"                    | false
   clip_path       | "clip-path"       | "inset(0)"                    | false
@@ -24,10 +25,31 @@ pub table Effect  | property: Literal | value: Literal                | anchors:
   scale           | "scale"           | "1"                           | true
 }
 
-pub fn Effect.declaration(self) -> Text { "{@property}: {@value}" }
+// The name is in any letter case.
+pub fn effect_named(property: Str) -> Effect? {
+  Effect.all.first_where(effect => property.lower_ascii() == "{effect.property}")
+}
+
+// An effect as an element has it, with a value that seals. For `will-change`, that's the names of
+// other effects, with commas between them.
+pub data Applied { effect: Effect, value: Text }
+
+pub fn Effect.usual(self) -> Applied { Applied { effect: self, value: "{@value}" } }
+
+pub fn Applied.declaration(self) -> Text { "{@effect.property}: {@value}" }
+
+// The effects that it acts as.
+pub fn Applied.acts_as(self) -> List<Effect> {
+  if @effect != :will_change { return [@effect] }
+  @value.split_text(", ").filter_map(name => effect_named(name))
+}
 
 // A z_index of none is `auto`.
-pub data Style { position: Position = :static, z_index: ZIndex? = none, effects: List<Effect> = [] }
+pub data Style {
+  position: Position = :static,
+  z_index: ZIndex? = none,
+  effects: List<Applied> = [],
+}
 
 // What an element competes with inside its group. An element that's `in_flow` has no number.
 pub type Level = in_flow | numbered(ZIndex)
@@ -69,14 +91,28 @@ pub fn Style.level(self) -> Level {
 
 pub fn Style.ignores_z_index(self) -> Bool { @position == :static and @z_index is not none }
 
+pub fn Style.applied(self, effect: Effect) -> Applied? {
+  @effects.first_where(applied => applied.effect == effect)
+}
+
+// An effect that's already on keeps its value, and a new one gets the usual value.
 pub fn Style.set_effect(edit self, effect: Effect, is_on: Bool) {
   claim self == Style { ..old self, effects: @effects }
   claim every other: Effect {
-    @effects.has(other) == if other == effect { is_on } else { old @effects.has(other) }
+    @applied(other)
+      == if other != effect {
+        old @applied(other)
+      } else if is_on {
+        some(old @applied(effect) else effect.usual())
+      } else {
+        none
+      }
   }
 
+  wanted = if is_on { some(@applied(effect) else effect.usual()) } else { none }
+
   // Keeping one order means that styles with the same effects are equal.
-  @effects = Effect.all.filter(other => if other == effect { is_on } else { @effects.has(other) })
+  @effects = Effect.all.filter_map(other => if other == effect { wanted } else { @applied(other) })
 }
 
 // The style as CSS, without the defaults.
@@ -84,7 +120,7 @@ pub fn Style.declarations(self) -> List<Text> {
   var lines = List<Text>()
   if @position != :static { lines.push("position: {@position.name}") }
   if @z_index is some(z_index) { lines.push("z-index: {z_index}") }
-  lines + @effects.map(effect => effect.declaration())
+  lines + @effects.map(applied => applied.declaration())
 }
 
 // The declarations that would each seal the element.
@@ -94,5 +130,5 @@ pub fn Style.seals(self) -> List<Text> {
   var lines = List<Text>()
   if @position is :fixed | :sticky { lines.push("position: {@position.name}") }
   if @position != :static and @z_index is some(z_index) { lines.push("z-index: {z_index}") }
-  lines + @effects.map(effect => effect.declaration())
+  lines + @effects.map(applied => applied.declaration())
 }

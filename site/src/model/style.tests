@@ -8,7 +8,7 @@ test "a static element ignores its z-index, sealed or not" {
   plain = Style { z_index: 999 }
   expect plain.ignores_z_index() and not plain.is_sealed() and plain.level() == :in_flow
 
-  faded = Style { z_index: 999, effects: [:opacity] }
+  faded = Style { z_index: 999, effects: [Effect.opacity.usual()] }
   expect faded.level() == :numbered(0)
   expect faded.seals() == ["opacity: 0.99"]
 }
@@ -28,5 +28,16 @@ test "effects are listed once each, in one order" {
     == ["position: relative", "z-index: 2", "opacity: 0.99", "isolation: isolate"]
 
   style.set_effect(:opacity, false)
-  expect style.effects == [:isolation]
+  expect style.effects == [Effect.isolation.usual()]
+}
+
+test "an effect keeps its own value until it's removed, and comes back with the usual one" {
+  var style = Style { effects: [Applied { effect: :scale, value: "1.5" }] }
+  style.set_effect(:scale, true)
+  style.set_effect(:opacity, true)
+  expect style.seals() == ["opacity: 0.99", "scale: 1.5"]
+
+  style.set_effect(:scale, false)
+  style.set_effect(:scale, true)
+  expect style.seals() == ["opacity: 0.99", "scale: 1"]
 }

@@ -59,7 +59,7 @@ fn summary(style: Style) -> Text {
   var words = List<Text>()
   if style.position != :static { words.push(style.position.name) }
   if style.z_index is some(z_index) { words.push("z {z_index}") }
-  (words + style.effects.map(effect => "{effect.property}")).join(" · ")
+  (words + style.effects.map(applied => "{applied.effect.property}")).join(" · ")
 }
 
 fn item_for(document: Document, at: Size) -> trees.Item {

@@ -1,5 +1,6 @@
 // Text in which backticks mark code. An element's name gets that element's color.
 import ../model/part { Part }
+import ../words/explain { quoted_backtick }
 
 pub view Prose(text: Str) {
   for at, piece in text.split('`').list() key at {
@@ -8,7 +9,7 @@ pub view Prose(text: Str) {
     } else if Part.all.first_where(part => part.selector() == piece) is some(part) {
       <Name part={part}/>
     } else {
-      <code>{piece}</code>
+      <code>{piece.replace(quoted_backtick, "`")}</code>
     }
   }
 }

@@ -9,7 +9,7 @@ pub fn instruction(change: Change) -> Text {
     :set_position(part, position) => "Set `position: {position.name}` on {name(part)}"
     :set_z_index(part, some(z_index)) => "Set `z-index: {z_index}` on {name(part)}"
     :set_z_index(part, none) => "Remove `z-index` from {name(part)}"
-    :set_effect(part, effect, true) => "Add `{effect.declaration()}` to {name(part)}"
+    :set_effect(part, effect, true) => "Add `{effect.usual().declaration()}` to {name(part)}"
     :set_effect(part, effect, false) => "Remove `{effect.property}` from {name(part)}"
     :move(part, _, some(before)) => "Move {name(part)} to just before {name(before)}"
     :move(part, parent, none) => "Move {name(part)} to the end of {name(parent)}"

@@ -5,6 +5,11 @@ import ../model/verdict { Verdict }
 
 pub fn name(part: Part) -> Text { "`{part.selector()}`" }
 
+// A reader's value may have backticks of its own. This stands for one, since no CSS can hold it.
+pub const quoted_backtick = "\u{0}"
+
+pub fn code(text: Str) -> Text { "`{text.replace("`", quoted_backtick)}`" }
+
 // One or more words, as in "a, b and c".
 pub fn series(words: [Text]) -> Text {
   last = words.size - 1
@@ -59,7 +64,7 @@ fn hosting(guest: Node, host: Node) -> Text {
 }
 
 fn sealing(member: Node, group: Node) -> Text {
-  seals = series(group.style.seals().map(seal => "`{seal}`"))
+  seals = series(group.style.seals().map(seal => code(seal)))
   "{name(member.part)} is sealed inside {name(group.part)} by {seals}"
 }
 

@@ -167,7 +167,7 @@ test "each sentence is true of the page, and a contest points out each ignored n
 
 test "any number of seals are parted by commas, but for the last two" (drawn: Style) {
   // An element has each effect only once.
-  style = Style { ..drawn, effects: Effect.all.filter(effect => drawn.effects.has(effect)) }
+  style = Style { ..drawn, effects: Effect.all.filter_map(effect => drawn.applied(effect)) }
   group = Node { depth: 1, part: :header, style }
   document = Document.of([Node { depth: 0, part: :body }, group, Node { depth: 2, part: :menu }])
     else panic("it's a tree")
@@ -176,6 +176,6 @@ test "any number of seals are parted by commas, but for the last two" (drawn: St
   seals = style.seals()
   for at, seal in seals {
     lead = if at == 0 { " by " } else if at < seals.size - 1 { "`, " } else { "` and " }
-    expect sentence.contains("{lead}`{seal}`")
+    expect sentence.contains("{lead}{code(seal)}")
   }
 }
