@@ -19,6 +19,7 @@ h1, h2, h3, p, ol, ul, figure { margin: 0 }
 code { font-family: var(--font-code) }
 
 /* An element has one color, in the picture and wherever it's named. */
+:where(.layer, .label, .name) { --part: oklch(0.8 0.13 var(--hue)) }
 .part-body { --part: #fffaf0 }
 .part-header { --part: #5b50e6 }
 .part-nav { --part: #b9b4ff }

@@ -23,9 +23,13 @@ pub view PairFields() {
 }
 
 view PartField(label: Str, part: Part, on.choose: Part) {
-  <select aria-label={label} value={part} on.change={on.choose(value)}>
-    for choice in state.document.parts() {
-      <option value={choice.name}>{choice.selector()}</option>
+  <select
+    aria-label={label}
+    value={part.name()}
+    on.change={on.choose(Part.from_name(value) else panic("an option is an element"))}
+  >
+    for choice in state.document.parts() key choice.name() {
+      <option value={choice.name()}>{choice.selector()}</option>
     }
   </select>
 }

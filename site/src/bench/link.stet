@@ -5,7 +5,7 @@ import ../model/part { Part }
 
 pub fn query_for(setup: Setup) -> Text {
   page = notation.write(setup.document).replace(" ", "+")
-  "?page={page}&compare={setup.pair.0.name}.{setup.pair.1.name}"
+  "?page={page}&compare={setup.pair.0.name()}.{setup.pair.1.name()}"
 }
 
 // The reverse of `query_for`.

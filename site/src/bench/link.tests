@@ -1,9 +1,9 @@
-import ../model/samples { sample, small_sample }
+import ../model/samples { ShopPart, sample, small_sample }
 
 test "a link reads back as its page and its pair, if that's two of its elements" (
   seed: u32,
-  first: Part,
-  second: Part,
+  first: ShopPart,
+  second: ShopPart,
 ) {
   for document in [sample(seed), small_sample(seed)] {
     setup = Setup { document, pair: (first, second) }

@@ -12,7 +12,7 @@ pub view SecondOpinion(mock: Document) {
   <div class="second-opinion" role="status" tabindex="-1">
     if @answer is some(parts) {
       if agrees(mock, parts) {
-        <p class="success" data-seen={parts.map(part => part.name).join(" ")}>
+        <p class="success" data-seen={parts.map(part => part.name()).join(" ")}>
           "Your browser stacked real elements in exactly this order."
         </p>
       } else {
@@ -45,7 +45,7 @@ fn build(mock: Document) -> List<HTMLDivElement> {
   var boxes = List<HTMLDivElement>()
   for at, node in mock.nodes {
     box = window.document.create_element("div")
-    box.set_attribute("data-probe", node.part.name)
+    box.set_attribute("data-probe", node.part.name())
 
     // The margin gives back the room that the box takes, so that the next one lands on it.
     declare(box, ["width: 8px", "height: 8px", "margin: 0 0 -8px"])

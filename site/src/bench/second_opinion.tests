@@ -32,7 +32,7 @@ test "Chromium stacks sixty random pages as the model does" {
     document = sample(u32(seed))
     tab.visit("/{link.query_for(Setup { document, pair: (:menu, :banner) })}")
     expect tab.is_enabled("Start over")
-    expect check(tab) == paint.order(document).map(at => document.nodes[at].part.name).join(" ")
+    expect check(tab) == paint.order(document).map(at => document.nodes[at].part.name()).join(" ")
   }
 }
 

@@ -27,7 +27,9 @@ pub view Suggestions(document: Document, pair: (Part, Part)) {
       for fix in @shown key advice.instruction(fix.change) {
         <li>
           <button class="plain" on.click={apply(fix.change)}>
-            <span class="instruction"><Prose text={advice.instruction(fix.change)}/></span>
+            <span class="instruction">
+              <Prose text={advice.instruction(fix.change)} parts={document.parts()}/>
+            </span>
             <small class.clean={fix.side_effects.is_empty() and fix.displaced.is_empty()}>
               {advice.side_effects(fix.side_effects)}
             </small>

@@ -6,6 +6,7 @@ import ./second_opinion { SecondOpinion }
 import ./sharing { CopyLink }
 import ./state
 import ./suggestions { Suggestions }
+import ../model/boxes
 import ../model/notation
 import ../stage/stage { Stage }
 import ../ui/elements { Elements }
@@ -43,6 +44,11 @@ pub view Workbench() {
           tilt={edit @tilt}
           on.pick={state.pick(value)}
         />
+        if not boxes.is_shop(state.document) {
+          <small class="muted">
+            "Your CSS doesn’t say where its boxes lie, so here they’re plain, and all overlap each other."
+          </small>
+        }
       </div>
       <div class="panel comparing">
         <h3>"Compare " <small>"Or click any two layers"</small></h3>

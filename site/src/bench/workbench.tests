@@ -181,3 +181,27 @@ test "padlocks and gold numbers mark just the sealed elements" {
   expect tab.texts(css("#workbench .label:has(.sealed)"))
     == [".header auto", ".menu 9999", ".card auto", ".tooltip 100", ".sticker 5", ".chat 50"]
 }
+
+test "a reader's names get plain boxes, and can be compared, restyled, moved and checked" {
+  tab = open_tab("/")
+  notice =
+    "Your CSS doesn’t say where its boxes lie, so here they’re plain, and all overlap each other."
+  expect not tab.is_visible(notice)
+
+  tab.visit(
+    "/?page=0.body+1.tag-main.opacity+2.id-main.absolute.z9+1.main.relative&compare=body.main"
+  )
+  expect tab.is_visible(notice)
+    and tab.texts(css("#workbench .art text")) == ["main", "#main", ".main"]
+  tab.type("First element", "#main")
+  expect headline(tab) == ".main covers #main."
+  expect tab.texts(css("#workbench p.headline .name")) == [".main", "#main"]
+
+  tab.click(row("tag-main"))
+  tab.click("opacity")
+  expect headline(tab) == "#main covers .main."
+  tab.drag(row("main"), row("id-main"))
+  expect tab.texts(css("#workbench .label")) == ["body", "main flow", "#main 9", ".main auto"]
+  tab.click("Check with my browser")
+  expect tab.is_visible("Your browser stacked real elements in exactly this order.")
+}

@@ -57,7 +57,7 @@ pub view Figure(
 view Ask(pair: (Part, Part), on.guess: Part) {
   <p class="ask">"Which one ends up on top?"</p>
   <div class="choices">
-    for part in [pair.0, pair.1] {
+    for part in [pair.0, pair.1] key part.name() {
       <button on.click={on.guess(part)}>
         <Name part={part}/>
       </button>

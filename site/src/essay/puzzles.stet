@@ -1,6 +1,7 @@
 // Questions that are made up on the spot, by styling the shop at random.
 import random
 import ./question { Question }
+import ../model/boxes
 import ../model/document { Document, Node }
 import ../model/notation
 import ../model/part { Part }
@@ -83,7 +84,7 @@ fn z_index_of(document: Document, part: Part) -> Int {
 test "a puzzle is about two elements of its page that overlap" (seed: u32) {
   Question { document, pair } = deal(seed)
   expect document.find(pair.0) is not none and document.find(pair.1) is not none
-  expect pair.0.overlap(pair.1) is not none
+  expect boxes.overlap(document, pair.0, pair.1) is not none
 }
 
 test "neither the numbers nor the order of the buttons give puzzles away" {

@@ -6,6 +6,9 @@ import ./style { Effect, Position, Style, ZIndex }
 
 part document_proofs
 
+// That doesn't count the body.
+pub const max_elements = 24
+
 pub data Node { depth: u8, part: Part, style: Style = Style {} }
 
 pub type Change =
@@ -24,11 +27,11 @@ pub fn Change.part(self) -> Part {
 
 pub type Document { pub readonly nodes: List<Node> }
   claim is_tree(@nodes)
-  claim @nodes.size <= Part.all.size and every at, node in @nodes { node.depth <= at }
+  claim @nodes.size <= max_elements + 1 and every at, node in @nodes { node.depth <= at }
 
 // There's one root, which is the unstyled body. No line skips a level, and no element comes twice.
 fn is_tree(nodes: [Node]) -> Bool {
-  nodes.size > 0
+  0 < nodes.size <= max_elements + 1
     and nodes[0] == Node { depth: 0, part: :body }
     and (every at in 1..nodes.size { 1 <= nodes[at].depth <= Int(nodes[at - 1].depth) + 1 })
     and every later in 0..nodes.size {
@@ -41,7 +44,6 @@ pub fn Document.of(take nodes: List<Node>) -> Document? {
   claim never panics
 
   if not is_tree(nodes) { return none }
-  proof pigeonhole_in_range(nodes, node => Int(node.part), 0, Part.all.size)
   Document { nodes }
 }
 

@@ -1,5 +1,6 @@
+import ./part { shop_parts }
 import ./notation { literal }
-import ./samples { sample, small_sample }
+import ./samples { ShopPart, sample, small_sample }
 
 const shop = literal("0.body 1.header 2.nav 3.menu.absolute 1.main 2.banner 2.card")
 
@@ -40,8 +41,8 @@ test "a change that makes no sense is refused" {
 
 test "a move gives one element a new parent, and loses nothing" (
   seed: u32,
-  part: Part,
-  parent: Part,
+  part: ShopPart,
+  parent: ShopPart,
 ) {
   before = sample(seed)
   is_impossible = before.is_within(before.find(parent) else 0, before.find(part) else 0)
@@ -49,7 +50,7 @@ test "a move gives one element a new parent, and loses nothing" (
   expect (moved is none) == is_impossible
 
   document = moved else return
-  for other in Part.all {
+  for other in shop_parts {
     expect document.style_of(other) == before.style_of(other)
     expect parent_of(document, other)
       == if other == part { some(parent) } else { parent_of(before, other) }
@@ -99,11 +100,11 @@ fn outline(
 
 test "every move, to the end or to just before a sibling, is the DOM's insertBefore" (
   seed: u32,
-  part: Part,
+  part: ShopPart,
 ) {
-  places: List<Part?> = [none] + Part.all.map(sibling => some(sibling))
+  places: List<Part?> = [none] + shop_parts.map(sibling => some(sibling))
   for document in [sample(seed), small_sample(seed)] {
-    for parent in Part.all {
+    for parent in shop_parts {
       for next in places {
         expect document.after(:move(part, parent, next))?.nodes
           == insert_before(document, part, parent, next)

@@ -1,4 +1,5 @@
 // Single changes that put one element on top of another. They're found by trying them.
+import ./boxes
 import ./changes { can_make, precedes }
 import ./document { Change, Document, Node }
 import ./likeness
@@ -75,7 +76,7 @@ spec fn warns(document: Document, fix: Fix) -> Bool {
 }
 
 spec fn turns_over(before: Document, after: Document, swap: Covering) -> Bool {
-  swap.upper.overlap(swap.lower) is not none
+  boxes.overlap(before, swap.upper, swap.lower) is not none
     and covers(before, swap.lower, swap.upper)
     and covers(after, swap.upper, swap.lower)
 }
@@ -163,13 +164,15 @@ fn swaps(before: Document, after: Document) -> List<Covering> {
 
   prove every swap: Covering {
     turns_over(before, after, swap)
-      == (swap.upper.overlap(swap.lower) is not none and rises(before, after, swap))
+      == (boxes.overlap(before, swap.upper, swap.lower) is not none and rises(before, after, swap))
   } by {
     paint_proofs.one_covers(before, swap.upper, swap.lower)
     paint_proofs.one_covers(after, swap.upper, swap.lower)
   }
 
-  pairs.filter(swap => swap.upper.overlap(swap.lower) is not none and rises(before, after, swap))
+  pairs.filter(
+    swap => boxes.overlap(before, swap.upper, swap.lower) is not none and rises(before, after, swap)
+  )
 }
 
 fn rises(before: Document, after: Document, swap: Covering) -> Bool {

@@ -1,5 +1,6 @@
+import ./part { shop_parts }
 import ./notation { literal }
-import ./samples { sample, small_sample }
+import ./samples { ShopPart, sample, small_sample }
 
 const sealed_header = literal("0.body 1.header.opacity 2.menu.absolute.z9999 1.banner.relative.z1")
 
@@ -54,7 +55,11 @@ test "the largest z-index can't be outbid" {
 
 test "nothing lifts the body" { expect to_lift(sealed_header, :body, :menu).is_empty() }
 
-test "each fix puts the element later in the paint order" (seed: u32, chosen: Part, other: Part) {
+test "each fix puts the element later in the paint order" (
+  seed: u32,
+  chosen: ShopPart,
+  other: ShopPart,
+) {
   document = sample(seed)
   for fix in to_lift(document, chosen, other) {
     changed = document.after(fix.change) else panic("a fix can be made")
@@ -92,7 +97,11 @@ fn turned_over(before: [Part], after: [Part], chosen: Part, other: Part) -> List
   found
 }
 
-test "a fix lists each overlap that it turns over, once" (seed: u32, chosen: Part, other: Part) {
+test "a fix lists each overlap that it turns over, once" (
+  seed: u32,
+  chosen: ShopPart,
+  other: ShopPart,
+) {
   document = sample(seed)
   for fix in to_lift(document, chosen, other) {
     changed = document.after(fix.change) else panic("a fix can be made")
@@ -105,11 +114,11 @@ test "a fix lists each overlap that it turns over, once" (seed: u32, chosen: Par
 // What a reader would call the idea behind a change. It's not worked out by `are_alike`.
 fn idea(change: Change) -> Text {
   match change {
-    :set_position(part, _) => "position {part.name}"
-    :set_z_index(part, _) => "renumber {part.name}"
-    :set_effect(part, _, true) => "seal {part.name}"
-    :set_effect(part, effect, false) => "take {effect.name} off {part.name}"
-    :move(part, _, _) => "move {part.name}"
+    :set_position(part, _) => "position {part.name()}"
+    :set_z_index(part, _) => "renumber {part.name()}"
+    :set_effect(part, _, true) => "seal {part.name()}"
+    :set_effect(part, effect, false) => "take {effect.name} off {part.name()}"
+    :move(part, _, _) => "move {part.name()}"
   }
 }
 
@@ -149,8 +158,8 @@ fn expect_the_best_of_each_idea(document: Document, chosen: Part, other: Part) {
 
 test "whatever single change works, the gentlest like it is suggested, once and in order" (
   seed: u32,
-  a: Part,
-  b: Part,
+  a: ShopPart,
+  b: ShopPart,
 ) {
   document = sample(seed)
   (chosen, other) = if covers(document, a, b) { (b, a) } else { (a, b) }
@@ -171,14 +180,14 @@ fn every_change(document: Document) -> List<Change> {
     2_147_483_647,
   ]
   var changes = List<Change>()
-  for part in Part.all {
+  for part in shop_parts {
     for z_index in z_indexes { changes.push(:set_z_index(part, z_index)) }
     for position in Position.all { changes.push(:set_position(part, position)) }
     for effect in Effect.all {
       changes.extend([:set_effect(part, effect, true), :set_effect(part, effect, false)])
     }
 
-    for target in Part.all {
+    for target in shop_parts {
       changes.push(:move(part, target, none))
       at = document.find(target) else 0
       if at > 0 {

@@ -17,7 +17,7 @@ pub fn read(text: Str) -> Document? {
 pub fn literal(text: Str) -> Document { read(text) else panic("not a document: {text}") }
 
 fn write_node(node: Node) -> Text {
-  var text = "{node.depth}.{node.part.name}"
+  var text = "{node.depth}.{node.part.name()}"
   if node.style.position != :static { text.add(".{node.style.position.name}") }
   if node.style.z_index is some(z_index) { text.add(".z{z_index}") }
   for applied in node.style.effects { text.add(".{applied.effect.name}") }

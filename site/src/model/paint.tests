@@ -3,7 +3,7 @@ import ./samples { sample, small_sample }
 
 fn painted(text: Str) -> Text {
   document = literal(text)
-  order(document).map(at => document.nodes[at].part.name).join(" ")
+  order(document).map(at => document.nodes[at].part.name()).join(" ")
 }
 
 test "no number lifts a menu out of a sealed header" {

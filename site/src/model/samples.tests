@@ -1,17 +1,40 @@
 // Documents for generated tests.
 import random
 import ./document { Document, Node }
-import ./part { Part }
+import ./part { Part, shop_parts }
 import ./style { Effect, Position, Style, ZIndex, max_z_index }
+
+pub type ShopPart = Part where it is not :own(_)
 
 // There are few numbers, so that ties are common.
 const z_indexes: List<ZIndex?> = [none, none, none, -2, -1, 0, 1, 2, max_z_index, -max_z_index - 1]
 
-// A page of every part, whose shape and styles are drawn from the seed.
+// A page of every part of the shop, whose shape and styles are drawn from the seed.
 pub fn sample(seed: u32) -> Document {
-  var rng = random.new(seed), parts = Part.all.filter(part => part != :body)
+  var rng = random.new(seed), parts = shop_parts.filter(part => part != :body)
   rng.shuffle(edit parts)
+  draw_page(parts, edit rng)
+}
 
+// A reader's page, of 1 to 24 elements. Some have the shop's names, or nearly.
+pub fn own_sample(seed: u32) -> Document {
+  var rng = random.new(seed), selectors = shop_parts[1..].map(part => part.selector())
+  for name in ["main", "body-", "tag-a", "_"] {
+    selectors.extend([name, "#{name}", ".{name.upper_ascii()}"])
+  }
+
+  selectors.push(".{"w".repeat(40)}")
+  rng.shuffle(edit selectors)
+  selectors.truncate(rng.below(selectors.size + 1))
+  selectors.push(".body")
+  draw_page(selectors.map(selector => named(selector)), edit rng)
+}
+
+pub fn named(selector: Str) -> Part {
+  Part.from_selector(selector) else panic("not a selector: {selector}")
+}
+
+fn draw_page(parts: [Part], edit rng: random.Rng) -> Document {
   var nodes: List<Node> = [Node { depth: 0, part: :body }]
   for part in parts {
     deepest = Int(nodes[nodes.size - 1].depth) + 1

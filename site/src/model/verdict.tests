@@ -4,7 +4,7 @@ fn told(text: Str, a: Part, b: Part) -> Text {
   document = literal(text)
   verdict = between(document, a, b) else return "none"
   names = [verdict.upper, verdict.upper_rival, verdict.lower_rival, verdict.arena].map(
-    at => document.nodes[at].part.name
+    at => document.nodes[at].part.name()
   )
   "{names[0]}: {names[1]} beats {names[2]} in {names[3]}, {verdict.reason.name}"
 }

@@ -1,10 +1,21 @@
 // What each element of the mock page looks like. The shop sells soda.
-import ../model/part { Part }
+import ../model/part { Area, Part }
+
+pub view PlainBox(part: Part, area: Area) {
+  <g class="art part-{part.name()}" transform="translate({area.left} {area.top})">
+    <rect class="box" width={area.width} height={area.height} rx="8"/>
+    <text class="selector" x="10" y="18">{part.selector()}</text>
+  </g>
+}
+
+fn spot(part: Part) -> Area {
+  part.spot() else panic("only the shop's elements have pictures")
+}
 
 pub view Art(part: Part) {
-  <g class="art part-{part.name}" transform="translate({part.left} {part.top})">
+  <g class="art part-{part.name()}" transform="translate({spot(part).left} {spot(part).top})">
     match part {
-      :body => <Box part={part} radius={8}/>
+      :body | :own(_) => <Box part={part} radius={8}/>
       :header => <Header/>
       :nav => <Nav/>
       :menu => <Menu/>
@@ -20,7 +31,7 @@ pub view Art(part: Part) {
 }
 
 view Box(part: Part, radius: Int) {
-  <rect class="box" width={part.width} height={part.height} rx={radius}/>
+  <rect class="box" width={spot(part).width} height={spot(part).height} rx={radius}/>
 }
 
 view Header() {

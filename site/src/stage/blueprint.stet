@@ -1,5 +1,6 @@
 // A mock page before it's painted. It's only outlines, so that it can't give an answer away.
 import ./camera { Camera, picture_height, picture_width }
+import ../model/boxes
 import ../model/document { Document }
 import ../model/part { Area, Part }
 
@@ -8,21 +9,23 @@ pub view Blueprint(document: Document, pair: (Part, Part)) {
     <svg
       viewBox="0 0 {picture_width} {picture_height}"
       role="img"
-      aria-label="An unpainted page, where {pair.0.name} and {pair.1.name} overlap"
+      aria-label="An unpainted page, where {pair.0.name()} and {pair.1.name()} overlap"
     >
       <g transform={Camera { tilt: 0.0, reach: 0.0 }.transform(0.0)}>
-        for part in document.parts() { <Box area={part.area()} class="bystander"/> }
-        for part in [pair.0, pair.1] {
-          <Box area={part.area()} class="contender part-{part.name}"/>
+        for part in document.parts() key part.name() {
+          <Box area={boxes.area(document, part)} class="bystander"/>
         }
-        if pair.0.overlap(pair.1) is some(area) {
+        for part in [pair.0, pair.1] key part.name() {
+          <Box area={boxes.area(document, part)} class="contender part-{part.name()}"/>
+        }
+        if boxes.overlap(document, pair.0, pair.1) is some(area) {
           <Box area={area} class="overlap"/>
           <text class="mark" x={area.left + area.width / 2} y={area.top + area.height / 2}>
             "?"
           </text>
         }
-        <Tag part={pair.0} other={pair.1}/>
-        <Tag part={pair.1} other={pair.0}/>
+        <Tag document={document} part={pair.0} other={pair.1}/>
+        <Tag document={document} part={pair.1} other={pair.0}/>
       </g>
     </svg>
     <p>"It’s painted once you’ve made your prediction."</p>
@@ -34,15 +37,15 @@ view Box(area: Area, ...rect) {
 }
 
 // The name goes in the first corner that the other element leaves clear.
-view Tag(part: Part, other: Part) {
-  spots = tag_spots(part)
-  spot = spots.first_where(area => area.overlap(other.area()) is none) else spots[0]
+view Tag(document: Document, part: Part, other: Part) {
+  spots = tag_spots(part, boxes.area(document, part))
+  spot = spots.first_where(area => area.overlap(boxes.area(document, other)) is none) else spots[0]
 
-  <text class="tag part-{part.name}" x={spot.left + 6} y={spot.top + 15}>{part.selector()}</text>
+  <text class="tag part-{part.name()}" x={spot.left + 6} y={spot.top + 15}>{part.selector()}</text>
 }
 
-fn tag_spots(part: Part) -> [Area; 3] {
-  Area { left, top, width, height } = part.area()
+fn tag_spots(part: Part, box: Area) -> [Area; 3] {
+  Area { left, top, width, height } = box
   first = Area { left, top, width: 8 * part.selector().size + 8, height: 21 }
   [
     first,

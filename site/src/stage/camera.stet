@@ -1,5 +1,5 @@
 // Where a point of the mock page lands in the picture, as the page swings round and lies back.
-import ../model/part { Area, Part }
+import ../model/part { Area, page_area }
 
 pub const picture_width = 640.0
 pub const picture_height = 480.0
@@ -11,8 +11,8 @@ pub data Camera { tilt: F64, reach: F64 }
 
 // `height` is how far the point's layer floats above the body, in the picture's units.
 pub fn Camera.project(self, x: F64, y: F64, height: F64) -> Point {
-  across = x - F64(Part.body.width) / 2.0
-  down = y - F64(Part.body.height) / 2.0
+  across = x - F64(page_area.width) / 2.0
+  down = y - F64(page_area.height) / 2.0
   turn = @blend(0.0, -0.5)
   scale = @blend(1.25, 0.71)
   squash = @blend(1.0, 0.4)
@@ -61,8 +61,7 @@ pub fn outline(points: [Point]) -> Text {
 
 test "a page that faces the reader hides its heights" {
   camera = Camera { tilt: 0.0, reach: 200.0 }
-  expect outline(camera.corners(Part.body.area(), 150.0))
-    == "20.0,27.5 620.0,27.5 620.0,452.5 20.0,452.5"
+  expect outline(camera.corners(page_area, 150.0)) == "20.0,27.5 620.0,27.5 620.0,452.5 20.0,452.5"
 }
 
 test "on a tilted page, a higher layer is straight above a lower one" {

@@ -15,7 +15,7 @@ pub view Floor(group: Group, pose: Pose) {
 pub view Walls(group: Group, pose: Pose) {
   (low, high) = ends(group, pose)
 
-  <g class="glass" data-group={group.root.name}>
+  <g class="glass" data-group={group.root.name()}>
     <polygon points={outline([low[0], low[3], high[3], high[0]])}/>
     <polygon points={outline([low[3], low[2], high[2], high[3]])}/>
     <polygon class="lid" points={outline(high)}/>

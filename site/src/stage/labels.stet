@@ -2,7 +2,8 @@
 import ./camera { picture_width }
 import ./pose { Pose }
 import ./stack { Layer, Stack }
-import ../model/part { Part }
+import ../model/part { Part, page_area }
+import ../ui/prose { hue }
 
 const gutter = 462.0
 const indent = 7.0
@@ -18,10 +19,11 @@ pub view Labels(stack: Stack, pair: (Part, Part), pose: Pose, on.touch: Part) {
       <path class="bracket" d="M{x + 5.0} {top}h-5V{bottom}h5"/>
     }
     for layer in stack.layers {
-      corner = pose.camera().corners(Part.body.area(), pose.height(layer.part))[2]
+      corner = pose.camera().corners(page_area, pose.height(layer.part))[2]
       x = gutter + indent * F64(layer.nesting) + 7.0
       <g
-        class="label part-{layer.part.name}"
+        class="label part-{layer.part.name()}"
+        style.--hue={hue(layer.part)}
         class.compared={layer.part == pair.0 or layer.part == pair.1}
         on.pointerdown={on.touch(layer.part)}
       >
@@ -37,7 +39,7 @@ pub view Labels(stack: Stack, pair: (Part, Part), pose: Pose, on.touch: Part) {
 }
 
 fn level_of(part: Part, pose: Pose) -> F64 {
-  pose.camera().corners(Part.body.area(), pose.height(part))[2].y
+  pose.camera().corners(page_area, pose.height(part))[2].y
 }
 
 // A long number is set smaller than its name.

@@ -1,9 +1,9 @@
 // A pin through the two elements that are being compared, at a spot where they overlap.
 import ./pose { Pose }
-import ../model/part { Part }
+import ../model/part { Area, Part }
 
-pub view Pin(pair: (Part, Part), pose: Pose) {
-  area = pair.0.overlap(pair.1) else return
+pub view Pin(pair: (Part, Part), overlap: Area?, pose: Pose) {
+  area = overlap else return
   (x, y) = (F64(area.left + area.width / 2), F64(area.top + area.height / 2))
   ends = [pair.0, pair.1].map(part => pose.camera().project(x, y, pose.height(part)))
 

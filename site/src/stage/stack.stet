@@ -1,4 +1,5 @@
 // The paint order, laid out as floating layers and the sealed groups round them.
+import ../model/boxes
 import ../model/document { Document }
 import ../model/paint
 import ../model/part { Area, Part }
@@ -11,7 +12,14 @@ const max_step = 46.0
 const wall_steps = 0.7
 
 // `nesting` counts the groups that the layer is in, and that includes its own.
-pub data Layer { key part: Part, level: Text, is_sealed: Bool, height: F64, nesting: Size }
+pub data Layer {
+  key part: Part,
+  area: Area,
+  level: Text,
+  is_sealed: Bool,
+  height: F64,
+  nesting: Size,
+}
 
 // A sealed element that has something inside it. `top` is its highest member.
 pub data Group { key root: Part, top: Part, area: Area, nesting: Size }
@@ -27,6 +35,7 @@ pub fn of(document: Document) -> Stack {
   }
 
   order = paint.order(document)
+  areas = document.parts().map(part => boxes.area(document, part))
   roots = order.filter(at => is_group(document, at))
   var stack = Stack { layers: [], groups: [] }, steps = 0.0
   for place, at in order {
@@ -41,6 +50,7 @@ pub fn of(document: Document) -> Stack {
     nesting = roots.count(root => document.is_within(at, root))
     stack.layers.push(Layer {
       part: node.part,
+      area: areas[at],
       level: explain.level(node),
       is_sealed: node.style.is_sealed(),
       height: steps,
@@ -48,13 +58,11 @@ pub fn of(document: Document) -> Stack {
     })
 
     if roots.has(at) {
-      members = order
-        .filter(other => document.is_within(other, at))
-        .map(other => document.nodes[other].part)
+      members = order.filter(other => document.is_within(other, at))
       stack.groups.push(Group {
         root: node.part,
-        top: members[members.size - 1],
-        area: area_round(members),
+        top: document.nodes[members[members.size - 1]].part,
+        area: area_round(members.map(member => areas[member])),
         nesting,
       })
     }
@@ -70,10 +78,10 @@ fn is_group(document: Document, at: Size) -> Bool {
   has_children and document.nodes[at].style.is_sealed()
 }
 
-fn area_round(members: [Part]) -> Area {
+fn area_round(members: [Area]) -> Area {
   margin = 6
-  var area = members[0].area()
-  for member in members { area = area.joined(member.area()) }
+  var area = members[0]
+  for member in members { area = area.joined(member) }
   Area {
     left: area.left - margin,
     top: area.top - margin,

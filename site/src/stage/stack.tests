@@ -3,7 +3,7 @@ import ../model/samples { sample }
 
 test "a group is a sealed element with members, and takes in all of their boxes" {
   stack = of(literal("0.body 1.header.opacity 2.menu.absolute.z9 2.nav 1.banner.relative.z1"))
-  expect stack.layers.map(layer => "{layer.part.name} {layer.level} {layer.nesting}")
+  expect stack.layers.map(layer => "{layer.part.name()} {layer.level} {layer.nesting}")
     == ["body  0", "header auto 1", "nav flow 1", "menu 9 1", "banner 1 0"]
   expect stack.groups == [
     Group {

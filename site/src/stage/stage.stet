@@ -1,13 +1,15 @@
 // The picture of a mock page, drawn in paint order. It tilts, to show its layers.
-import ./art { Art }
+import ./art { Art, PlainBox }
 import ./camera { picture_height, picture_width }
 import ./glass
 import ./labels { Labels }
 import ./pin { Pin }
 import ./pose { Pose }
 import ./stack { Stack }
+import ../model/boxes
 import ../model/document { Document }
-import ../model/part { Part }
+import ../model/part { Part, page_area }
+import ../ui/prose { hue }
 
 // A pointer that wanders less than this many pixels is clicking, and not dragging.
 const click_slack = 5.0
@@ -70,8 +72,13 @@ pub view Stage(document: Document, pair: (Part, Part), edit tilt: Int, on.pick: 
       on.pointerup={let_go()}
       on.pointercancel={@press = none}
     >
-      <Layers layout={@layout} shown={@shown} on.touch={@touched = value}/>
-      <Pin pair={pair} pose={@shown}/>
+      <Layers
+        layout={@layout}
+        is_shop={boxes.is_shop(document)}
+        shown={@shown}
+        on.touch={@touched = value}
+      />
+      <Pin pair={pair} overlap={boxes.overlap(document, pair.0, pair.1)} pose={@shown}/>
       <Labels stack={@layout} pair={pair} pose={@shown} on.touch={@touched = value}/>
     </svg>
     <label class="tilt">
@@ -82,16 +89,24 @@ pub view Stage(document: Document, pair: (Part, Part), edit tilt: Int, on.pick: 
   </div>
 }
 
-view Layers(layout: Stack, shown: Pose, on.touch: Part) {
+view Layers(layout: Stack, is_shop: Bool, shown: Pose, on.touch: Part) {
   for layer in layout.layers {
     transform = shown.camera().transform(shown.height(layer.part))
-    <g class="layer part-{layer.part.name}" data-part={layer.part.name}>
+    <g
+      class="layer part-{layer.part.name()}"
+      style.--hue={hue(layer.part)}
+      data-part={layer.part.name()}
+    >
       for group in layout.groups if group.root == layer.part {
         <glass.Floor group={group} pose={shown}/>
       }
       <g transform={transform} on.pointerdown={on.touch(layer.part)}>
-        <rect class="sheet" width={Part.body.width} height={Part.body.height} rx="8"/>
-        <Art part={layer.part}/>
+        <rect class="sheet" width={page_area.width} height={page_area.height} rx="8"/>
+        if is_shop or layer.part == :body {
+          <Art part={layer.part}/>
+        } else {
+          <PlainBox part={layer.part} area={layer.area}/>
+        }
       </g>
       for group in layout.groups.reversed() if group.top == layer.part {
         <glass.Walls group={group} pose={shown}/>
@@ -101,5 +116,5 @@ view Layers(layout: Stack, shown: Pose, on.touch: Part) {
 }
 
 fn names_from_top(layout: Stack) -> Text {
-  layout.layers.reversed().map(layer => layer.part.name).join(", ")
+  layout.layers.reversed().map(layer => layer.part.selector().replace(".", "")).join(", ")
 }

@@ -1,4 +1,5 @@
 import test_tabs { BrowserTab, css, open_tab, wait }
+import ../model/part { shop_parts }
 import ./pictures { drawn, labeled }
 import ../bench/link
 import ../bench/state { Setup }
@@ -42,7 +43,7 @@ test "random pages are drawn, stacked, labeled, described and listed in paint or
     visit(tab, document)
     wait(100ms)
     parts = paint.order(document).map(at => document.nodes[at].part)
-    names = parts.map(part => part.name)
+    names = parts.map(part => part.name())
     expect drawn(tab, "#workbench") == names.join(" ") and rises(tab, "#workbench")
     expect labeled(tab, "#workbench") == names.join(" ")
     expect tab.attribute(css("#workbench .stage > svg"), "aria-label")
@@ -78,11 +79,12 @@ test "face on, each element is drawn in the box that the model gives it" {
   tab.type(css("#workbench .tilt input"), "0")
   wait(2s)
   page = tab.bounding_box(css("#workbench .art.part-body .box"))
-  scale = page.width / F64(Part.body.width)
-  for part in Part.all {
-    box = tab.bounding_box(css("#workbench .art.part-{part.name} .box"))
+  scale = page.width / F64(page_area.width)
+  for part in shop_parts {
+    box = tab.bounding_box(css("#workbench .art.part-{part.name()} .box"))
     seen = [box.x - page.x, box.y - page.y, box.width, box.height]
-    for at, length in [part.left, part.top, part.width, part.height] {
+    area = boxes.area(sample(0), part)
+    for at, length in [area.left, area.top, area.width, area.height] {
       expect (seen[at] / scale - F64(length)).abs() < 1.5
     }
   }
@@ -112,12 +114,12 @@ test "a phone shows every digit of the largest number, two groups deep" {
 test "no label is cut off, however long its number, deep its group or wide the window" {
   set_time_limit(3m)
   tab = open_tab("/")
-  parts = Part.all.filter(part => part != :body)
+  parts = shop_parts.filter(part => part != :body)
   for z_index in ["999999", "-2147483648"] {
     for names in [parts, parts.reversed()] {
       var page = "0.body"
-      for at, part in names { page.add("+{at + 1}.{part.name}.fixed.z{z_index}") }
-      tab.visit("/?page={page}&compare={names[8].name}.{names[9].name}")
+      for at, part in names { page.add("+{at + 1}.{part.name()}.fixed.z{z_index}") }
+      tab.visit("/?page={page}&compare={names[8].name()}.{names[9].name()}")
 
       // Each of these gives the labels another size.
       for width in [1600, 1280, 360] {

@@ -46,7 +46,7 @@ pub view Elements(document: Document, selected: Part, on.select: Part, on.change
 }
 
 view Element(part: Part, style: Style, is_selected: Bool) {
-  <span class="element" class.selected={is_selected} data-part={part.name}>
+  <span class="element" class.selected={is_selected} data-part={part.name()}>
     <Name part={part}/>
     if style.is_sealed() {
       <span class="seal" role="img" aria-label="sealed"><Icon name={icons.lock}/></span>
@@ -68,8 +68,9 @@ fn item_for(document: Document, at: Size) -> trees.Item {
     if document.parent(later) == at { children.push(item_for(document, later)) }
   }
 
-  name = document.nodes[at].part.name
-  trees.Item { id: name, label: name, children, starts_open: true }
+  part = document.nodes[at].part
+  label = part.selector().trim_prefix(".").trim_prefix("#")
+  trees.Item { id: part.name(), label, children, starts_open: true }
 }
 
 // Nothing can be beside the body. So an element that's dropped above it goes first inside it, and

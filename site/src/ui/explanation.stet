@@ -11,12 +11,16 @@ pub view Explanation(document: Document, pair: (Part, Part)) {
 
   <div class="explanation">
     <div class="summary">
-      <p class="headline" role="status"><Prose text={explain.headline(document, found)}/></p>
+      <p class="headline" role="status">
+        <Prose text={explain.headline(document, found)} parts={document.parts()}/>
+      </p>
       <Trail document={document} end={found.upper} rival={found.upper_rival} has_won={true}/>
       <Trail document={document} end={found.lower} rival={found.lower_rival} has_won={false}/>
     </div>
     <div class="reasons">
-      for at, reason in explain.reasons(document, found) key at { <p><Prose text={reason}/></p> }
+      for at, reason in explain.reasons(document, found) key at {
+        <p><Prose text={reason} parts={document.parts()}/></p>
+      }
     </div>
   </div>
 }

@@ -1,4 +1,5 @@
 // Verdicts in English. Code is marked with backticks, which `Prose` draws.
+import ../model/boxes
 import ../model/document { Document, Node }
 import ../model/part { Part }
 import ../model/verdict { Verdict }
@@ -25,7 +26,7 @@ pub fn level(node: Node) -> Text {
 
 pub fn headline(document: Document, verdict: Verdict) -> Text {
   (upper, lower) = (document.nodes[verdict.upper].part, document.nodes[verdict.lower].part)
-  if upper.overlap(lower) is none {
+  if boxes.overlap(document, upper, lower) is none {
     "{name(upper)} is above {name(lower)}, though they don’t overlap."
   } else {
     "{name(upper)} covers {name(lower)}."

@@ -1,6 +1,7 @@
+import ../model/part { shop_parts }
 import ../model/notation { literal }
 import ../model/paint { covers }
-import ../model/samples { sample }
+import ../model/samples { ShopPart, sample }
 
 test "rules nest as their elements do, and bystanders are left out" {
   document =
@@ -46,10 +47,10 @@ fn read_back(css: Str) -> Document {
 
 test "a listing tells a reader all that's needed to predict its pair" (
   seed: u32,
-  a: Part,
-  b: Part,
+  a: ShopPart,
+  b: ShopPart,
 ) {
   document = sample(seed)
-  expect read_back(of(document, Part.all)) == document
+  expect read_back(of(document, shop_parts)) == document
   expect covers(read_back(of(document, [a, b])), a, b) == covers(document, a, b)
 }
