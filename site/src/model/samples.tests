@@ -27,7 +27,31 @@ pub fn own_sample(seed: u32) -> Document {
   rng.shuffle(edit selectors)
   selectors.truncate(rng.below(selectors.size + 1))
   selectors.push(".body")
-  draw_page(selectors.map(selector => named(selector)), edit rng)
+  var nodes = draw_page(selectors.map(selector => named(selector)), edit rng).nodes
+  for edit node in nodes {
+    for edit applied in node.style.effects {
+      if rng.below(3) > 0 { applied.value = own_value(applied.effect) }
+    }
+  }
+
+  Document.of(nodes) else panic("a sample is a tree")
+}
+
+// A browser takes each of these. Some would hide their box, and some are hard to quote.
+table own_value(effect: Effect) -> Text {
+  :opacity => "0%"
+  :transform => "translate(-50%, calc(1px + 2em)) scale(0)"
+  :filter => "url(a;b}/*.svg#c)"
+  :backdrop_filter => "BLUR(.5em)"
+  :will_change => "Opacity, clip-path"
+  :isolation => `\69solate`
+  :mix_blend_mode => "screen"
+  :clip_path => "circle(0)"
+  :mask_image => "url(\"a;b}&compare=+  <b>`%2_41~é😀\\\".png\")"
+  :perspective => "1px"
+  :translate => "-900px 0"
+  :rotate => "x 90deg"
+  :scale => "0"
 }
 
 pub fn named(selector: Str) -> Part {
