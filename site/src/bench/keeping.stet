@@ -12,15 +12,18 @@ pub fn restore() {
   state.resume(link.read_query(query) else return)
 }
 
+pub fn save() { @is_at_risk = not Storage.set(:tab, storage_key, link.query_for(state.setup)) }
+
 // Saves each change from now on, and never returns.
 pub fn follow_changes() {
   loop {
     seen = copy state.setup
     await until state.setup != seen
-    @is_at_risk = not Storage.set(:tab, storage_key, link.query_for(state.setup))
+    save()
 
     // A link in the address is now out of date, and a reload would open it over the change.
-    if router.query("page") is not none and not @is_at_risk { router.replace("/") }
+    has_link = router.query("page") is not none or link.is_query(router.fragment())
+    if has_link and not @is_at_risk { router.replace("/") }
   }
 }
 

@@ -1,12 +1,25 @@
 // A setup as the query of an address, so that it can be sent to someone.
 import ./state { Setup }
+import ../css/sheet
 import ../model/notation
 import ../model/part { Part }
+import ../words/listing
+
+// Any server takes a query of this size.
+const max_query_size = 2000
 
 pub fn query_for(setup: Setup) -> Text {
   page = notation.write(setup.document).replace(" ", "+")
   "?page={page}&compare={setup.pair.0.name()}.{setup.pair.1.name()}"
 }
+
+// What follows the page's own address. A long query goes after a `#`, which no server is sent.
+pub fn ending_for(setup: Setup) -> Text {
+  query = query_for(setup)
+  if query.size > max_query_size { "#{query}" } else { query }
+}
+
+pub fn is_query(text: Str) -> Bool { text.starts_with("?page=") }
 
 // The reverse of `query_for`.
 pub fn read_query(query: Str) -> Setup? {
@@ -22,6 +35,10 @@ pub fn read(page: Str, compare: Str) -> Setup? {
   if first == second or document.find(first) is none or document.find(second) is none {
     return none
   }
+
+  // A link can only hold what the text box could, so no value can smuggle in other CSS.
+  loaded = sheet.read(listing.of(document, document.parts())) catch _ { return none }
+  if loaded.document != document { return none }
 
   Setup { document, pair: (first, second) }
 }

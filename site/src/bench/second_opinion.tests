@@ -3,7 +3,7 @@ import ./link
 import ./state { Setup }
 import ../model/notation { literal }
 import ../model/paint
-import ../model/samples { sample }
+import ../model/samples { own_sample, sample }
 import ../model/style { Effect }
 
 with test_tabs
@@ -34,6 +34,24 @@ test "Chromium stacks sixty random pages as the model does" {
     expect tab.is_enabled("Start over")
     expect check(tab) == paint.order(document).map(at => document.nodes[at].part.name()).join(" ")
   }
+}
+
+test "and thirty of a reader's, whose values would move or hide their boxes" {
+  set_time_limit(4m)
+  tab = open_tab("/")
+  for seed in 0..30 {
+    document = own_sample(u32(seed))
+    tab.visit("/{link.query_for(Setup { document, pair: (:body, document.nodes[1].part) })}")
+    expect check(tab) == paint.order(document).map(at => document.nodes[at].part.name()).join(" ")
+  }
+}
+
+test "the browser disagrees about a value that was taken on trust, if it would drop it" {
+  tab = open_tab(
+    "/?page=0.body+1.header.scale~banana+2.menu.absolute.z9+1.banner.relative.z1&compare=menu.banner"
+  )
+  tab.click("Check with my browser")
+  expect tab.is_visible("Your browser disagrees. It says: body, .header, .banner, .menu.")
 }
 
 // A random page seldom hangs on one seal, so a value that seals nothing could get past those.

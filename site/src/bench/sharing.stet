@@ -5,7 +5,7 @@ import router
 import widgets/toasts
 import ./keeping
 import ./link
-import ./state
+import ./state { Setup }
 
 // A link opens over what the tab had, so Undo brings that back.
 task arrive {
@@ -14,9 +14,27 @@ task arrive {
   await keeping.follow_changes()
 }
 
+// A link that differs only after its `#` doesn't load the page again.
+task follow_fragment {
+  loop {
+    seen = router.fragment()
+    await until router.fragment() != seen
+    if link.is_query(router.fragment()) {
+      open_link()
+    } else if link.is_query(seen) {
+      keeping.save()  // A jump to a chapter has taken the link out of the address.
+    }
+  }
+}
+
 fn open_link() {
+  if link.is_query(router.fragment()) { return open(link.read_query(router.fragment())) }
   page = router.query("page") else return
-  if link.read(page, router.query("compare") else "") is some(setup) {
+  open(link.read(page, router.query("compare") else ""))
+}
+
+fn open(linked: Setup?) {
+  if linked is some(setup) {
     state.show(setup)
   } else {
     toasts.show(
@@ -30,7 +48,7 @@ fn open_link() {
 action copy_link() {
   skip if running
 
-  address = "{window.location.origin}{window.location.pathname}{link.query_for(state.setup)}"
+  address = "{window.location.origin}{window.location.pathname}{link.ending_for(state.setup)}"
   if await Clipboard.write(address) {
     toasts.show("Copied a link to this page and pair.", kind: :success)
   } else {

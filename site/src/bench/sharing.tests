@@ -134,3 +134,21 @@ test "what's kept is passed over if it can't be read" {
   tab.reload()
   expect layers(tab) == shop_layers
 }
+
+test "a link that's too long for a server goes after the #, and opens like any other" {
+  address = "a".repeat(20_000)
+  long = "/#?page=0.body+1.header.filter~url_28{address}_29+2.menu&compare=header.menu"
+  tab = open_tab(long)
+  expect tab.has_text(css("#workbench .reasons"), "by filter: url({address}).")
+  tab.click("Copy link")
+  expect tab.copied()?.ends_with(long) == true
+
+  tab.click("opacity")
+  tab.reload()
+  expect tab.address() == "/" and tab.is_checked("opacity") and tab.is_checked("filter")
+
+  friend = open_tab(long, browser: "friend")
+  friend.click("Find out why")
+  friend.reload()
+  expect layers(friend) == "body header menu"
+}
