@@ -1,8 +1,11 @@
 // What's on the workbench. Only these functions change it.
 import extra/undo
+import ../css/sheet { Sheet }
 import ../model/document { Change, Document }
 import ../model/notation
 import ../model/part { Part }
+import ../model/verdict
+import ../words/loading { Note }
 
 // `pair` is the two elements that are being compared.
 pub data Setup { document: Document, pair: (Part, Part) }
@@ -14,15 +17,20 @@ const shop = Setup {
   pair: (:banner, :menu),
 }
 
-pub var setup = shop
-var history = undo.History<Setup>.new()
+// The note on a loaded page stays with it through changes, and comes and goes with it in Undo.
+data Step { setup: Setup, note: Note = Note {} }
+
+var step = Step { setup: shop }
+var history = undo.History<Step>.new()
 
 // What's in the z-index field, and how things stood before its first key.
-data Typing { text: Text, setup: Setup, history: undo.History<Setup> }
+data Typing { text: Text, step: Step, history: undo.History<Step> }
 
 var typing: Typing? = none
 var last_selected = Part.header
 
+pub live setup = @step.setup
+pub live note = @step.note
 pub live document = @setup.document
 pub live pair = @setup.pair
 
@@ -41,7 +49,7 @@ pub fn select(part: Part) {
 
 pub fn compare(first: Part, second: Part) {
   finish_typing()
-  if first != second { @setup.pair = (first, second) }
+  if first != second { @step.setup.pair = (first, second) }
 }
 
 // The element joins the one that was picked last, so any two picks in a row make a pair.
@@ -51,14 +59,19 @@ pub fn pick(part: Part) {
 }
 
 pub fn make(change: Change) {
-  replace_setup(Setup { ..@setup, document: @document.after(change) else return })
+  replace_setup(Setup { ..@setup, document: @document.after(change) else return }, next_note: @note)
+}
+
+pub fn load(loaded: Sheet) {
+  next = Setup { document: loaded.document, pair: verdict.pair_for(loaded.document, @pair) }
+  replace_setup(next, next_note: loading.note(loaded))
 }
 
 // Each key takes back what the last one did, so a number is one step of Undo. `change` is none if
 // the text is refused, which leaves the page as it was before the first key.
 pub fn type(text: Str, change: Change?) {
-  start = @typing else Typing { text, setup: @setup, history: @history }
-  @setup = start.setup
+  start = @typing else Typing { text, step: @step, history: @history }
+  @step = start.step
   @history = start.history
   if change is some(valid) { make(valid) }
   @typing = Typing { ..start, text }
@@ -69,18 +82,18 @@ pub fn finish_typing() { @typing = none }
 
 pub fn step_back() {
   finish_typing()
-  @history.undo(edit @setup)
+  @history.undo(edit @step)
 }
 
 pub fn step_forward() {
   finish_typing()
-  @history.redo(edit @setup)
+  @history.redo(edit @step)
 }
 
 pub fn start_over() { replace_setup(shop) }
 
 // Begins where the reader left off. It isn't a step of Undo.
-pub fn resume(kept: Setup) { @setup = kept }
+pub fn resume(kept: Setup) { @step.setup = kept }
 
 // Puts a page on the workbench, and takes the reader there.
 pub action show(next: Setup) {
@@ -93,8 +106,8 @@ pub action show(next: Setup) {
   Window.scroll_to("bench")
 }
 
-fn replace_setup(next: Setup) {
+fn replace_setup(next: Setup, next_note: Note = Note {}) {
   finish_typing()
-  if next != @setup { @history.record(@setup) }
-  @setup = next
+  if next != @setup { @history.record(@step) }
+  @step = Step { setup: next, note: next_note }
 }

@@ -17,3 +17,30 @@ pub fn layers(tab: BrowserTab) -> Text {
 pub fn headline(tab: BrowserTab) -> Text { tab.texts(css("#workbench p.headline")).join("") }
 
 pub const shop_layers = "body main header nav menu glow card tooltip banner sticker chat"
+
+pub const text_box = "The page as CSS"
+
+// Puts a text in the box, in place of what it holds. It's opened first if it has to be.
+pub fn write(tab: BrowserTab, text: Str) {
+  if tab.count(css(".own-page")) == 0 { tab.click("Use my own page") }
+  tab.type(text_box, "")
+  if text != "" { tab.paste(text_box, text) }
+}
+
+pub fn load(tab: BrowserTab, text: Str) {
+  write(tab, text)
+  tab.click("Load")
+}
+
+pub fn paint_order(tab: BrowserTab) -> Text { tab.texts(css(".paint-order button")).join(" ") }
+
+// The two elements that are being compared, from the bottom up.
+pub fn compared(tab: BrowserTab) -> Text { tab.texts(css(".paint-order [aria-pressed=true]")).join(" ") }
+
+// All that's said under a fix, with every fix showing.
+pub fn said_of(tab: BrowserTab, instruction: Str) -> Text {
+  if tab.count(css(".suggestions .link"), showing: "more") > 0 { tab.click(css(".suggestions .link")) }
+  shown = tab.texts(css(".suggestions li"))
+  fix = shown.first_where(text => text.starts_with("{instruction} ")) else panic("no fix is {instruction}")
+  fix.trim_prefix("{instruction} ")
+}

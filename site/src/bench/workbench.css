@@ -19,14 +19,9 @@ section { padding-inline: clamp(0.5rem, 1.2vw, 2rem) }
   scroll-margin-top: 1rem;
 }
 
-.tools {
-  grid-area: tools;
-  display: flex;
-  flex-wrap: wrap;
-  gap: 0.25rem;
-  padding-bottom: 0.6rem;
-  border-bottom: 1px solid var(--border);
-}
+.top { grid-area: tools; min-width: 0; padding-bottom: 0.6rem; border-bottom: 1px solid var(--border) }
+.tools { display: flex; flex-wrap: wrap; gap: 0.25rem }
+.tools [aria-expanded="true"] { background: var(--muted) }
 
 .panel { display: grid; grid-template-columns: minmax(0, 1fr); gap: 0.7rem; align-content: start }
 .editing { grid-area: editing }

@@ -2,6 +2,7 @@
 import icons { Icon }
 import ./choosing { PaintOrder, PairFields }
 import ./inspector { Inspector }
+import ./own_page { OwnPage }
 import ./second_opinion { SecondOpinion }
 import ./sharing { CopyLink }
 import ./state
@@ -14,16 +15,19 @@ import ../ui/explanation { Explanation }
 
 pub view Workbench() {
   var tilt = 100
+  var is_box_open = false
 
   <section id="workbench" class="chapter">
     <div class="column">
       <h2>"The workbench"</h2>
       <p>
-        "Here’s the whole shop. Restyle anything, or drag it to another parent. A padlock, or a gold number, marks an element that’s sealed. Choose any two elements to see which of their ancestors settled it, and what would reverse the result."
+        "Here’s the whole shop. Restyle anything, or drag it to another parent. A padlock, or a gold number, marks an element that’s sealed. Choose any two elements to see which of their ancestors settled it, and what would reverse the result. Or load your own CSS, and ask the same of that."
       </p>
     </div>
     <div id="bench" class="bench" role="group" aria-label="Workbench" tabindex="-1">
-      <Toolbar/>
+      <div class="top">
+        <Toolbar is_box_open={edit @is_box_open}/><OwnPage is_open={@is_box_open}/>
+      </div>
       <div class="panel editing">
         <h3>"Elements " <small>"Drag one to move it"</small></h3>
         <p class="keys muted">"Or select one, and press Alt, Shift and an arrow key."</p>
@@ -65,7 +69,7 @@ pub view Workbench() {
   </section>
 }
 
-view Toolbar() {
+view Toolbar(edit is_box_open: Bool) {
   <div class="tools">
     <button class="ghost small" disabled={not state.can_undo} on.click={state.step_back()}>
       <Icon name={icons.undo_2}/>"Undo"
@@ -75,6 +79,13 @@ view Toolbar() {
     </button>
     <button class="ghost small" disabled={state.is_untouched} on.click={state.start_over()}>
       <Icon name={icons.rotate_ccw}/>"Start over"
+    </button>
+    <button
+      class="ghost small"
+      aria-expanded={@is_box_open}
+      on.click={@is_box_open = not @is_box_open}
+    >
+      <Icon name={icons.braces}/>"Use my own page"
     </button>
     <CopyLink/>
   </div>

@@ -48,6 +48,24 @@ pub fn between(document: Document, a: Part, b: Part) -> Verdict? {
   Verdict { upper, lower, upper_rival, lower_rival, arena, reason }
 }
 
+// What to compare on a page that's just been loaded, where `pair` was being compared before.
+pub fn pair_for(document: Document, pair: (Part, Part)) -> (Part, Part) {
+  require document.nodes.size >= 2
+  claim if document.parts().has(pair.0) and document.parts().has(pair.1) {
+    result == pair
+  } else {
+    document.find(result.0) is some(first) and first == document.nodes.size - 2
+      and document.find(result.1) is some(second) and second == first + 1
+  }
+
+  // The reader is never left without a verdict.
+  claim if pair.0 != pair.1 { between(document, result.0, result.1) is not none }
+
+  if document.find(pair.0) is not none and document.find(pair.1) is not none { return pair }
+  last = document.nodes.size - 1
+  (document.nodes[last - 1].part, document.nodes[last].part)
+}
+
 // The verdict agrees with the paint order, it names real ancestors, and its reason is true of them.
 spec fn is_sound(document: Document, verdict: Verdict) -> Bool {
   Verdict { upper, lower, upper_rival, lower_rival, arena, reason } = verdict

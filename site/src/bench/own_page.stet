@@ -1,0 +1,83 @@
+// The workbench's page as CSS, which a reader can copy, edit or replace.
+import extra/code_view
+import ./state
+import ../css/sheet
+import ../css/tokens { Refusal }
+import ../words/listing
+
+live listed = listing.of(state.document, state.document.parts())
+
+// It's drawn even while it's closed, so that it keeps what the reader wrote.
+pub view OwnPage(is_open: Bool) {
+  var text = @listed
+  var refusal: Refusal? = none
+
+  // What was last put in the box for the reader, and the listing of what they last loaded from it.
+  var given = @listed
+  var loaded: Text? = none
+
+  // The reader's own text, once the box has had to follow the workbench.
+  var set_aside: Text? = none
+
+  task follow {
+    restart on @listed, is_open
+
+    if is_open and @loaded == @listed { return }
+    if @text != @given { @set_aside = @text }
+    @text = @listed
+    @given = @listed
+    @loaded = none
+    @refusal = none
+  }
+
+  fn bring_back() {
+    newer = replace(edit @text, @set_aside.take() else return)
+    if newer != @given { @set_aside = newer }
+    @loaded = none
+    @refusal = none
+  }
+
+  fn load() {
+    @loaded = none
+    page = sheet.read(@text) catch reason {
+      @refusal = reason
+      return
+    }
+
+    state.load(page)
+    @loaded = @listed
+    @refusal = none
+  }
+
+  if is_open {
+    <form class="own-page" on.submit={load()} on.input={@loaded = none}>
+      <p class="muted">
+        "Write a rule for each element, nested and ordered as your HTML is, and name each by one class, id or tag. Tab indents, so press Escape first to leave the box."
+      </p>
+      <code_view.CodeField
+        aria-label="The page as CSS"
+        aria-invalid={@refusal is not none}
+        language="css"
+        value={edit @text}
+      />
+      <div class="row">
+        <button class="primary small">"Load"</button>
+        if @set_aside is not none {
+          <button type="button" class="link" on.click={bring_back()}>
+            "Bring back what I wrote"
+          </button>
+        }
+        <span class="success" role="status">
+          if @loaded is not none { "Loaded." }
+        </span>
+      </div>
+      if @refusal is some(refusal) {
+        <p class="danger" role="alert">"Line {refusal.line}: {refusal.reason}"</p>
+      }
+    </form>
+  }
+  <div class="load-note" role="status">
+    for remark in state.note.remarks { <p>{remark}</p> }
+    if state.note.warning is some(warning) { <p class="caution">{warning}</p> }
+  </div>
+}

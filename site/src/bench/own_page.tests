@@ -1,0 +1,181 @@
+import test_tabs { BrowserTab, css, open_tab }
+import ./steps {
+  compared, headline, layers, load, paint_order, row, said_of, shop_layers, text_box, write,
+}
+
+with test_tabs
+
+const reasons = css("#workbench .reasons")
+const alert = css(".own-page [role=alert]")
+
+fn note(tab: BrowserTab) -> List<Text> { tab.texts(css(".load-note p")) }
+
+fn bar_with(style: Str) -> Text {
+  ".bar \{ {style}; .drop \{ position: absolute; z-index: 9 } } .promo \{ position: relative; z-index: 1 }"
+}
+
+test "a reader's page is explained and fixed in their names, and two Undos bring back the shop" {
+  tab = open_tab("/")
+  load(
+    tab,
+    [
+      `.site-header { position: sticky; top: 0; background: white;`,
+      `  #account-menu { position: absolute; z-index: 9999 !important; z-index: 5 }`,
+      `}`,
+      `main { opacity: 1; transform: none; /* z-index: 3; } */`,
+      `  .hero { position: relative; z-index: 2 }`,
+      `}`,
+    ].join("\n"),
+  )
+  expect paint_order(tab) == "body main .site-header #account-menu .hero"
+  expect compared(tab) == "main .hero" and note(tab) == ["Skipped top and background."]
+
+  tab.type("First element", "#account-menu")
+  expect tab.has_text(
+    reasons,
+    "#account-menu is sealed inside .site-header by position: sticky, so its 9999 counts for nothing",
+  )
+  expect said_of(tab, "Set z-index: 3 on .site-header") == "Also puts .site-header over .hero."
+  tab.click(css(".instruction", text: "Set z-index: 3 on .site-header"))
+  expect tab.value(text_box).starts_with(".site-header \{\n  position: sticky;\n  z-index: 3;\n")
+  expect note(tab).size == 1
+
+  tab.click("Undo")
+  tab.click("Undo")
+  expect layers(tab) == shop_layers and tab.is_disabled("Undo") and note(tab).is_empty()
+  expect tab.value(text_box).starts_with(".header \{") and compared(tab) == ".menu .banner"
+  tab.click("Redo")
+  expect note(tab) == ["Skipped top and background."]
+}
+
+test "a value seals just when it does in the browser" {
+  set_time_limit(2m)
+  tab = open_tab("/")
+  open = [
+    "opacity: 100%",
+    "opacity: 1.5",
+    "opacity: .5; opacity: 1",
+    "TRANSFORM: None",
+    "mix-blend-mode: normal",
+    "will-change: scroll-position",
+  ]
+  sealing = [
+    "opacity: .5",
+    "scale: 1",
+    "translate: -900px 0",
+    "clip-path: circle(0)",
+    "will-change: top, opacity",
+  ]
+  for style in open[..] + sealing {
+    load(tab, bar_with(style))
+    expect headline(tab)
+      == if open.has(style) { ".drop covers .promo." } else { ".promo covers .drop." }
+    expect tab.has_text(reasons, ".drop is sealed inside .bar by scale: 1,")
+      == (style == "scale: 1")
+
+    // The answer stays while the page is the same.
+    if tab.is_visible("Check with my browser") { tab.click("Check with my browser") }
+    expect tab.is_visible("Your browser stacked real elements in exactly this order.")
+  }
+}
+
+test "removing an effect warns only if it anchored something" {
+  tab = open_tab("/")
+  for (style, warns) in [
+    ("translate: -50% 0", true),
+    ("will-change: scale", true),
+    ("will-change: opacity", false),
+    ("clip-path: circle(0)", false),
+  ] {
+    load(tab, bar_with(style))
+    expect said_of(tab, "Remove {style.cut(':').0} from .bar")
+      == "No other overlap changes."
+        + if warns { " On a real page, this may move .drop." } else { "" }
+  }
+}
+
+test "the note lists what was skipped, and warns of what may change the real answer" {
+  tab = open_tab("/")
+  load(tab, bar_with("color: red; display: flex; overflow-y: auto"))
+  expect headline(tab) == ".drop covers .promo."
+  expect note(tab) == [
+    "Skipped color, display and overflow-y.",
+    "On a real page, display and overflow-y may change the answer.",
+  ]
+}
+
+test "a refusal gives its line, and leaves the text and the workbench as they were" {
+  set_time_limit(2m)
+  tab = open_tab("/")
+  lines = [
+    `.a { }`,
+    `.b .c { }`,
+    `.b:hover { }`,
+    `body { }`,
+    `@media print { }`,
+    `.b { z-index: 1.5 }`,
+    `.b { filter: var(--blur) }`,
+    `.b { position: inherit }`,
+    `.b {`,
+  ]
+  for text in lines.map(line => ".a \{ }\n{line}") + [""] {
+    load(tab, text)
+    expect tab.texts(alert)[0].starts_with(if text == "" { "Line 1: " } else { "Line 2: " })
+    expect tab.value(text_box) == text and layers(tab) == shop_layers and tab.is_disabled("Undo")
+  }
+
+  load(tab, `.a { }`)
+  expect compared(tab) == "body .a" and tab.count(alert) == 0
+}
+
+test "the shop's own text changes nothing, and one new name makes its boxes plain" {
+  tab = open_tab("/")
+  picture = css("#workbench .stage")
+  tab.click("Use my own page")
+  tab.click("Load")
+  expect tab.has_text(picture, "Summer sale") and compared(tab) == ".menu .banner"
+  expect tab.is_disabled("Undo") and tab.is_disabled("Start over")
+
+  load(tab, tab.value(text_box).replace(".chat", ".help"))
+  expect not tab.has_text(picture, "Summer sale") and compared(tab) == ".menu .banner"
+  expect paint_order(tab)
+    == "body .main .header .nav .menu .glow .card .tooltip .banner .sticker .help"
+}
+
+test "a value is quoted exactly, after a reload, from a link and from the box's own text" {
+  style = each(`mask-image: url("a;b}&+ <b>.png")`, "filter: url('`.bar`')")
+  tab = open_tab("/")
+  load(tab, bar_with(style))
+  quoted = css("#workbench .reasons code:not(.name)")
+  expect headline(tab) == ".promo covers .drop." and tab.texts(quoted) == [style]
+  tab.reload()
+  expect tab.texts(quoted) == [style]
+
+  tab.click("Copy link")
+  friend = open_tab("/?{(tab.copied() else "").cut('?').1 else ""}", browser: "friend")
+  expect friend.texts(quoted) == [style]
+
+  tab.click("Use my own page")
+  tab.click("Load")
+  expect tab.texts(quoted) == [style] and tab.is_visible("Loaded.") and tab.is_disabled("Undo")
+}
+
+test "the box follows the workbench, and what the reader wrote can be brought back" {
+  tab = open_tab("/")
+  write(tab, ".unfinished \{")
+  tab.click(row("nav"))
+  tab.type("First element", ".chat")
+  expect tab.value(text_box) == ".unfinished \{" and not tab.is_visible("Bring back what I wrote")
+
+  tab.click("scale")
+  tab.click("rotate")
+  expect tab.value(text_box).contains(".nav \{\n    rotate: 0deg;\n    scale: 1;")
+  tab.click("Bring back what I wrote")
+  expect tab.value(text_box) == ".unfinished \{"
+
+  tab.click("Use my own page")
+  tab.click("Use my own page")
+  expect tab.value(text_box).starts_with(".header \{")
+  tab.click("Bring back what I wrote")
+  expect tab.value(text_box) == ".unfinished \{"
+}
