@@ -44,3 +44,9 @@ pub fn said_of(tab: BrowserTab, instruction: Str) -> Text {
   fix = shown.first_where(text => text.starts_with("{instruction} ")) else panic("no fix is {instruction}")
   fix.trim_prefix("{instruction} ")
 }
+
+// A page of 23 sealed elements, each inside the last, and then `.top` beside the first.
+pub fn deepest(stem: Str, z_index: Int = 1) -> Text {
+  style = "position: relative; z-index: {z_index};"
+  List.filled_by(23, at => ".{stem}{at + 1} \{ {style}\n").join("") + "}".repeat(23) + "\n.top \{ {style} }"
+}

@@ -9,6 +9,9 @@ import ../words/advice
 
 const first_few = 4
 
+// A longer list of side effects is folded.
+const max_unfolded = 6
+
 pub view Suggestions(document: Document, pair: (Part, Part)) {
   var shows_all = false
   live ranked = if paint.covers(document, pair.0, pair.1) { pair } else { (pair.1, pair.0) }
@@ -25,18 +28,27 @@ pub view Suggestions(document: Document, pair: (Part, Part)) {
     }
     <ul>
       for fix in @shown key advice.instruction(fix.change) {
+        is_folded = fix.side_effects.size > max_unfolded
         <li>
           <button class="plain" on.click={apply(fix.change)}>
             <span class="instruction">
               <Prose text={advice.instruction(fix.change)} parts={document.parts()}/>
             </span>
-            <small class.clean={fix.side_effects.is_empty() and fix.displaced.is_empty()}>
-              {advice.side_effects(fix.side_effects)}
-            </small>
+            if not is_folded {
+              <small class.clean={fix.side_effects.is_empty() and fix.displaced.is_empty()}>
+                {advice.side_effects(fix.side_effects)}
+              </small>
+            }
             if advice.warning(fix.displaced) is some(warning) {
               <small class="caution">{warning}</small>
             }
           </button>
+          if is_folded {
+            <details>
+              <summary>"{fix.side_effects.size} side effects"</summary>
+              {advice.side_effects(fix.side_effects)}
+            </details>
+          }
         </li>
       }
     </ul>

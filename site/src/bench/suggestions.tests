@@ -1,7 +1,7 @@
 import test_tabs { BrowserTab, css, open_tab }
 import ./link
 import ./state { Setup }
-import ./steps { headline, layers, shop_layers }
+import ./steps { deepest, headline, layers, load, said_of, shop_layers }
 import ../model/samples { sample }
 
 with test_tabs
@@ -30,7 +30,7 @@ test "a fix that lowers a group owns up to all that rises over it" {
 fn fixes_for(tab: BrowserTab, query: Str) -> List<Text> {
   tab.visit("/{query}")
   if tab.count(css(".suggestions .link")) > 0 { tab.click(css(".suggestions .link")) }
-  tab.texts(css(".suggestions li"))
+  tab.texts(css(".suggestions li > button"))
 }
 
 // What a fix says that it may move.
@@ -111,4 +111,17 @@ test "the body can't be lifted" {
   tab = open_tab("/")
   tab.type("First element", "body")
   expect tab.count(instructions) == 0 and tab.is_visible("Nothing can go under the page itself.")
+}
+
+test "a long list of side effects is folded, and unfolding it doesn't make the fix" {
+  set_time_limit(2m)
+  tab = open_tab("/")
+  load(tab, deepest("n"))
+  expect said_of(tab, "Set z-index: 2 on .n1") == "22 side effects"
+
+  place = tab.texts(instructions).find("Set z-index: 2 on .n1") else panic("it's suggested")
+  tab.click(css(".suggestions li:nth-child({place + 1}) summary"))
+  expect said_of(tab, "Set z-index: 2 on .n1")
+    == "22 side effects Also puts {List.filled_by(22, at => ".n{at + 1} over .top").join("; ")}."
+  expect headline(tab) == ".top covers .n23."
 }
