@@ -12,7 +12,9 @@ pub fn restore() {
   state.resume(link.read_query(query) else return)
 }
 
-pub fn save() { @is_at_risk = not Storage.set(:tab, storage_key, link.query_for(state.setup)) }
+pub fn save() {
+  @is_at_risk = not Storage.set(:tab, storage_key, link.query_for(state.setup))
+}
 
 // Saves each change from now on, and never returns.
 pub fn follow_changes() {

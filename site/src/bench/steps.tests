@@ -35,18 +35,26 @@ pub fn load(tab: BrowserTab, text: Str) {
 pub fn paint_order(tab: BrowserTab) -> Text { tab.texts(css(".paint-order button")).join(" ") }
 
 // The two elements that are being compared, from the bottom up.
-pub fn compared(tab: BrowserTab) -> Text { tab.texts(css(".paint-order [aria-pressed=true]")).join(" ") }
+pub fn compared(tab: BrowserTab) -> Text {
+  tab.texts(css(".paint-order [aria-pressed=true]")).join(" ")
+}
 
 // All that's said under a fix, with every fix showing.
 pub fn said_of(tab: BrowserTab, instruction: Str) -> Text {
-  if tab.count(css(".suggestions .link"), showing: "more") > 0 { tab.click(css(".suggestions .link")) }
+  if tab.count(css(".suggestions .link"), showing: "more") > 0 {
+    tab.click(css(".suggestions .link"))
+  }
+
   shown = tab.texts(css(".suggestions li"))
-  fix = shown.first_where(text => text.starts_with("{instruction} ")) else panic("no fix is {instruction}")
+  fix = shown.first_where(text => text.starts_with("{instruction} "))
+    else panic("no fix is {instruction}")
   fix.trim_prefix("{instruction} ")
 }
 
 // A page of 23 sealed elements, each inside the last, and then `.top` beside the first.
 pub fn deepest(stem: Str, z_index: Int = 1) -> Text {
   style = "position: relative; z-index: {z_index};"
-  List.filled_by(23, at => ".{stem}{at + 1} \{ {style}\n").join("") + "}".repeat(23) + "\n.top \{ {style} }"
+  List.filled_by(23, at => ".{stem}{at + 1} \{ {style}\n").join("")
+    + "}".repeat(23)
+    + "\n.top \{ {style} }"
 }

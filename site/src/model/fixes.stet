@@ -4,7 +4,6 @@ import ./changes { can_make, precedes }
 import ./document { Change, Document, Node }
 import ./likeness
 import ./paint { covers }
-import ./paint_proofs
 import ./part { Part }
 import ./placement
 import ./style { Effect, Position, ZIndex }
@@ -157,26 +156,19 @@ fn swaps(before: Document, after: Document) -> List<Covering> {
   claim every swap: Covering { result.has(swap) == turns_over(before, after, swap) }
 
   parts = before.parts()
-  pairs = parts.flat_map(upper => parts.map(lower => Covering { upper, lower }))
-  prove every swap: Covering {
-    if parts.has(swap.upper) and parts.has(swap.lower) { pairs.has(swap) }
+  (was, now) = (paint.places(before, parts), paint.places(after, parts))
+  is_plain = not boxes.is_shop(before)
+  var found = List<Covering>()
+  for high, upper in parts {
+    for low, lower in parts {
+      rises = was[high] < was[low] and now[high] > now[low]
+      if rises and (is_plain or boxes.overlap(before, upper, lower) is not none) {
+        found.push(Covering { upper, lower })
+      }
+    }
   }
 
-  prove every swap: Covering {
-    turns_over(before, after, swap)
-      == (boxes.overlap(before, swap.upper, swap.lower) is not none and rises(before, after, swap))
-  } by {
-    paint_proofs.one_covers(before, swap.upper, swap.lower)
-    paint_proofs.one_covers(after, swap.upper, swap.lower)
-  }
-
-  pairs.filter(
-    swap => boxes.overlap(before, swap.upper, swap.lower) is not none and rises(before, after, swap)
-  )
-}
-
-fn rises(before: Document, after: Document, swap: Covering) -> Bool {
-  covers(after, swap.upper, swap.lower) and not covers(before, swap.upper, swap.lower)
+  found
 }
 
 // Only the two elements and their ancestors have any say. The plainer changes come first, and win
@@ -186,7 +178,8 @@ fn candidates(document: Document, chosen: Part, other: Part) -> List<Change> {
     if is_candidate(document, change, chosen, other) { result.has(change) }
   }
 
-  suspects = document.lineage([chosen]).reversed() + document.lineage([other]).reversed()
+  own_line = document.lineage([chosen]).reversed()
+  suspects = own_line + document.lineage([other]).reversed().filter(at => not own_line.has(at))
   parts = suspects.filter(at => at > 0).map(at => document.nodes[at].part)
   numbers = telling_numbers(document)
   restyled = parts.flat_map(part => restylings(part, numbers))

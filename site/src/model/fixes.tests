@@ -1,6 +1,6 @@
 import ./part { shop_parts }
 import ./notation { literal }
-import ./samples { ShopPart, sample, small_sample }
+import ./samples { ShopPart, own_sample, sample, small_sample }
 
 const sealed_header = literal("0.body 1.header.opacity 2.menu.absolute.z9999 1.banner.relative.z1")
 
@@ -83,11 +83,17 @@ const overlapping: List<(Part, Part)> = [
 
 // The other overlapping pairs that one paint order has the other way round from another.
 fn turned_over(before: [Part], after: [Part], chosen: Part, other: Part) -> List<Covering> {
+  all_overlap = before.any(part => not shop_parts.has(part))
   var found = List<Covering>()
   for place, upper in after {
     for lower in after[..place] {
       if (upper, lower) == (chosen, other) { continue }
-      if not overlapping.has((upper, lower)) and not overlapping.has((lower, upper)) { continue }
+      if not all_overlap
+          and not overlapping.has((upper, lower))
+          and not overlapping.has((lower, upper)) {
+        continue
+      }
+
       if (before.find(upper) else 0) < (before.find(lower) else 0) {
         found.push(Covering { upper, lower })
       }
@@ -174,20 +180,28 @@ test "that holds for every pair on a small page too" (seed: u32) {
   }
 }
 
+test "and on a reader's page, where every box overlaps every other" (seed: u32, a: u8, b: u8) {
+  set_time_limit(2m)
+  document = own_sample(seed)
+  stack = painted(document)
+  (first, second) = (a % stack.size, b % stack.size)
+  expect_the_best_of_each_idea(document, stack[min(first, second)], stack[max(first, second)])
+}
+
 fn every_change(document: Document) -> List<Change> {
   z_indexes: List<ZIndex?> = [
     none, -2_147_483_648, -2_147_483_647, -50, -3, -2, -1, 0, 1, 2, 3, 50, 2_147_483_646,
     2_147_483_647,
   ]
   var changes = List<Change>()
-  for part in shop_parts {
+  for part in document.parts() {
     for z_index in z_indexes { changes.push(:set_z_index(part, z_index)) }
     for position in Position.all { changes.push(:set_position(part, position)) }
     for effect in Effect.all {
       changes.extend([:set_effect(part, effect, true), :set_effect(part, effect, false)])
     }
 
-    for target in shop_parts {
+    for target in document.parts() {
       changes.push(:move(part, target, none))
       at = document.find(target) else 0
       if at > 0 {

@@ -121,3 +121,22 @@ pub fn covers(document: Document, upper: Part, lower: Part) -> Bool {
   low = document.find(lower) else return false
   is_under(document, low, high)
 }
+
+// Where each of some elements comes in the paint order, for comparing many pairs at once.
+pub fn places(document: Document, parts: [Part]) -> List<Size> {
+  proved require every part in parts { document.find(part) is not none }
+  claim result.size == parts.size
+  claim every a in 0..parts.size {
+    every b in 0..parts.size {
+      (result[a] > result[b]) == covers(document, parts[a], parts[b])
+    }
+  }
+
+  stack = order(document)
+  parts.map(part => place_in(stack, document, part))
+}
+
+fn place_in(stack: [Size], document: Document, part: Part) -> Size {
+  at = document.find(part) else panic("it's on the page")
+  stack.find(at) else panic("every element is painted")
+}

@@ -1,5 +1,5 @@
 import ./notation { literal }
-import ./samples { sample, small_sample }
+import ./samples { own_sample, sample, small_sample }
 
 fn painted(text: Str) -> Text {
   document = literal(text)
@@ -104,7 +104,7 @@ fn layers_in(document: Document, parent: Size) -> List<Size> {
 }
 
 test "the order is the one that the CSS specification's steps give" (seed: u32) {
-  for document in [sample(seed), small_sample(seed)] {
+  for document in [sample(seed), small_sample(seed), own_sample(seed)] {
     expect order(document) == paint_context(document, 0)
   }
 }

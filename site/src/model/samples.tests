@@ -39,19 +39,19 @@ pub fn own_sample(seed: u32) -> Document {
 
 // A browser takes each of these. Some would hide their box, and some are hard to quote.
 table own_value(effect: Effect) -> Text {
-  :opacity => "0%"
-  :transform => "translate(-50%, calc(1px + 2em)) scale(0)"
-  :filter => "url(a;b}/*.svg#c)"
+  :opacity         => "0%"
+  :transform       => "translate(-50%, calc(1px + 2em)) scale(0)"
+  :filter          => "url(a;b}/*.svg#c)"
   :backdrop_filter => "BLUR(.5em)"
-  :will_change => "Opacity, clip-path"
-  :isolation => `\69solate`
-  :mix_blend_mode => "screen"
-  :clip_path => "circle(0)"
-  :mask_image => "url(\"a;b}&compare=+  <b>`%2_41~é😀\\\".png\")"
-  :perspective => "1px"
-  :translate => "-900px 0"
-  :rotate => "x 90deg"
-  :scale => "0"
+  :will_change     => "Opacity, clip-path"
+  :isolation       => `\69solate`
+  :mix_blend_mode  => "screen"
+  :clip_path       => "circle(0)"
+  :mask_image      => "url(\"a;b}&compare=+  <b>`%2_41~é😀\\\".png\")"
+  :perspective     => "1px"
+  :translate       => "-900px 0"
+  :rotate          => "x 90deg"
+  :scale           => "0"
 }
 
 pub fn named(selector: Str) -> Part {

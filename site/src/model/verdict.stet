@@ -54,8 +54,10 @@ pub fn pair_for(document: Document, pair: (Part, Part)) -> (Part, Part) {
   claim if document.parts().has(pair.0) and document.parts().has(pair.1) {
     result == pair
   } else {
-    document.find(result.0) is some(first) and first == document.nodes.size - 2
-      and document.find(result.1) is some(second) and second == first + 1
+    document.find(result.0) is some(first)
+      and first == document.nodes.size - 2
+      and document.find(result.1) is some(second)
+      and second == first + 1
   }
 
   // The reader is never left without a verdict.
