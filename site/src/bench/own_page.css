@@ -1,6 +1,7 @@
 .own-page {
-  --code-min-height: 8rem;
-  --code-max-height: 18rem;
+  /* It keeps one height, so that the controls below don't move as its text follows them. */
+  --code-min-height: 15rem;
+  --code-max-height: 15rem;
 
   display: grid;
   grid-template-columns: minmax(0, 1fr);

@@ -32,6 +32,11 @@ section { padding-inline: clamp(0.5rem, 1.2vw, 2rem) }
 
 .bench :global(h3) { font: 700 0.95rem var(--font-sans) }
 .bench :global(h3 small) { margin-left: 0.3rem; color: var(--muted-foreground); font-size: 0.8rem; font-weight: 400 }
+
+/* Code stays on one line, unless it's a reader's name or value that no line can hold. */
+.panel :global(code) { display: inline-block; max-width: 100%; padding-block: 0; white-space: pre-wrap; overflow-wrap: anywhere }
+.panel :global(:is(.trail, .reasons)) { max-height: 22rem; overflow-y: auto }
+
 .keys { margin-top: -0.55rem; font-size: 0.8rem }
 
 @media (max-width: 72rem) {
@@ -52,9 +57,9 @@ section { padding-inline: clamp(0.5rem, 1.2vw, 2rem) }
   .tools :global(button) { padding-inline: 0.35rem }
 }
 
-/* On a phone, the picture stays in sight while the controls scroll under it. */
+/* On a phone, the picture stays in sight while the controls scroll under it, if that leaves them room. */
 @media (max-width: 30rem) and (min-height: 42rem) {
-  .viewing { position: sticky; top: 0; z-index: 1; background: var(--card) }
+  .viewing:not(.tall) { position: sticky; top: 0; z-index: 1; background: var(--card) }
   .panel:not(.viewing) { isolation: isolate }
   .panel :global(:is(button, input, select, [tabindex])) { scroll-margin-top: 22rem }
 }

@@ -9,6 +9,7 @@ import ./state
 import ./suggestions { Suggestions }
 import ../model/boxes
 import ../model/notation
+import ../model/part { shop_parts }
 import ../stage/stage { Stage }
 import ../ui/elements { Elements }
 import ../ui/explanation { Explanation }
@@ -41,7 +42,7 @@ pub view Workbench() {
           <Inspector part={state.selected} style={style}/>
         }
       </div>
-      <div class="panel viewing">
+      <div class="panel viewing" class.tall={state.document.nodes.size > shop_parts.size}>
         <Stage
           document={state.document}
           pair={state.pair}

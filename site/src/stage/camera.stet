@@ -4,20 +4,34 @@ import ../model/part { Area, page_area }
 pub const picture_width = 640.0
 pub const picture_height = 480.0
 
+// How high the top layer can float in a picture of that height.
+const usual_reach = 280.0
+
+// A page with many layers gets a taller picture.
+pub fn max_reach(layers: Int) -> F64 { max(usual_reach, 24.0 * F64(layers - 1)) }
+
+// It grows at the top and the bottom alike, so the page stays in the middle.
+pub fn view_box(layers: Int) -> Text {
+  extra = max_reach(layers) - usual_reach
+  "0 {0.0 - extra / 2.0} {picture_width} {picture_height + extra}"
+}
+
 pub data Point { x: F64, y: F64 }
 
-// `tilt` runs from 0, facing the reader, to 1. `reach` is the height of the top layer.
-pub data Camera { tilt: F64, reach: F64 }
+// `tilt` runs from 0, facing the reader, to 1. `reach` is the height of the top layer. A `zoom`
+// below 1 shrinks the tilted page toward the left.
+pub data Camera { tilt: F64, reach: F64, zoom: F64 = 1.0 }
 
 // `height` is how far the point's layer floats above the body, in the picture's units.
 pub fn Camera.project(self, x: F64, y: F64, height: F64) -> Point {
   across = x - F64(page_area.width) / 2.0
   down = y - F64(page_area.height) / 2.0
   turn = @blend(0.0, -0.5)
-  scale = @blend(1.25, 0.71)
+  scale = @blend(1.25, 0.71 * @zoom)
   squash = @blend(1.0, 0.4)
   Point {
-    x: @blend(picture_width / 2.0, 240.0) + scale * (across * turn.cos() - down * turn.sin()),
+    x: @blend(picture_width / 2.0, 240.0 * @zoom)
+      + scale * (across * turn.cos() - down * turn.sin()),
     y: picture_height / 2.0
       + scale * squash * (across * turn.sin() + down * turn.cos())
       - @tilt * (height - @reach / 2.0),

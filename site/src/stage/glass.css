@@ -1,4 +1,5 @@
-.glass { opacity: var(--tilt); pointer-events: none }
+/* Cases that nest deeply are fainter, so that their layers show through them all. */
+.glass { opacity: calc(var(--tilt) * 4 / max(var(--nesting), 4)); pointer-events: none }
 
 polygon, polyline {
   fill: color-mix(in srgb, var(--seal) 15%, transparent);

@@ -4,7 +4,7 @@
 
 line { stroke: var(--part); stroke-opacity: 0.5 }
 circle { fill: var(--part) }
-.bracket { fill: none; stroke: var(--seal); stroke-width: 2 }
+.bracket { fill: none; stroke: var(--seal) }
 
 text { --size: 14px; font: min(var(--size), var(--largest) * 1px) var(--font-code); fill: #cfcdf0; dominant-baseline: central }
 .compared text { fill: white; font-weight: 700 }
@@ -15,6 +15,9 @@ tspan { fill: #a9a7cf }
 
 @container (max-width: 35rem) {
   text { --size: 16px; font-family: var(--font-sans) }
+
+  /* A reader's name may be all wide letters. */
+  .own text { font-family: var(--font-code) }
 }
 
 @container (max-width: 26rem) {

@@ -5,18 +5,31 @@ import ./stack { Layer, Stack }
 import ../model/part { Part, page_area }
 import ../ui/prose { hue }
 
-const gutter = 462.0
-const indent = 7.0
+const full_gutter = 462.0
+const max_indent = 7.0
+
+// The brackets share this much room, however deep they go.
+const bracket_room = 70.0
+
+// The page shrinks as far as this, to let its longest label have a font of this size.
+const min_zoom = 0.33
+const easy_font = 15.0
 
 // A letter's width in ems, which is generous enough for the fonts in labels.css.
 const letter_width = 0.62
 
 pub view Labels(stack: Stack, pair: (Part, Part), pose: Pose, on.touch: Part) {
+  (gutter, indent) = (full_gutter * pose.zoom, indent_for(stack))
+
   <g class="labels" class.faded={pose.tilt <= 0.6}>
     for group in stack.groups {
       x = gutter + indent * F64(group.nesting - 1)
       (top, bottom) = (level_of(group.top, pose) - 8.0, level_of(group.root, pose) + 8.0)
-      <path class="bracket" d="M{x + 5.0} {top}h-5V{bottom}h5"/>
+      <path
+        class="bracket"
+        stroke-width={min(2.0, indent / 3.0)}
+        d="M{x + 5.0} {top}h-5V{bottom}h5"
+      />
     }
     for layer in stack.layers {
       corner = pose.camera().corners(page_area, pose.height(layer.part))[2]
@@ -24,6 +37,7 @@ pub view Labels(stack: Stack, pair: (Part, Part), pose: Pose, on.touch: Part) {
       <g
         class="label part-{layer.part.name()}"
         style.--hue={hue(layer.part)}
+        class.own={layer.part is :own(_)}
         class.compared={layer.part == pair.0 or layer.part == pair.1}
         on.pointerdown={on.touch(layer.part)}
       >
@@ -46,7 +60,23 @@ fn level_of(part: Part, pose: Pose) -> F64 {
 fn is_long(layer: Layer) -> Bool { layer.level.size > 6 }
 
 // The largest font in which a label that starts at `left` ends inside the picture.
-fn largest_font(layer: Layer, left: F64) -> F64 {
+fn largest_font(layer: Layer, left: F64) -> F64 { (picture_width - left) / width_in_ems(layer) }
+
+fn width_in_ems(layer: Layer) -> F64 {
   digits = F64(layer.level.size) * if is_long(layer) { 0.78 } else { 1.0 }
-  (picture_width - left) / (letter_width * (F64(layer.part.selector().size + 1) + digits))
+  letter_width * (F64(layer.part.selector().size + 1) + digits)
+}
+
+fn indent_for(stack: Stack) -> F64 {
+  min(max_indent, bracket_room / F64(max(stack.deepest_nesting(), 1)))
+}
+
+pub fn zoom_to_fit(stack: Stack) -> F64 {
+  var widest = 0.0
+  for layer in stack.layers {
+    widest =
+      max(widest, indent_for(stack) * F64(layer.nesting) + 16.0 + easy_font * width_in_ems(layer))
+  }
+
+  ((picture_width - widest) / full_gutter).clamp(min_zoom, 1.0)
 }

@@ -3,11 +3,12 @@ import ./camera { Camera }
 import ./stack { Stack }
 import ../model/part { Part }
 
-pub data Pose { tilt: F64, heights: Map<Part, F64> }
+pub data Pose { tilt: F64, zoom: F64, heights: Map<Part, F64> }
 
-pub fn at_rest(stack: Stack, tilt_percent: Int) -> Pose {
+pub fn at_rest(stack: Stack, tilt_percent: Int, zoom: F64) -> Pose {
   Pose {
     tilt: F64(tilt_percent) / 100.0,
+    zoom,
     heights: Map.of(stack.layers, layer => (layer.part, layer.height)),
   }
 }
@@ -16,13 +17,18 @@ pub fn at_rest(stack: Stack, tilt_percent: Int) -> Pose {
 pub fn Pose.height(self, part: Part) -> F64 { @heights.get(part) else 0.0 }
 
 pub fn Pose.camera(self) -> Camera {
-  Camera { tilt: @tilt, reach: @heights.values().max() else 0.0 }
+  Camera { tilt: @tilt, zoom: @zoom, reach: @heights.values().max() else 0.0 }
 }
 
 // The pose some milliseconds later. It eases toward the goal, and arrives exactly.
 pub fn Pose.toward(self, goal: Pose, elapsed: F64) -> Pose {
   share = 1.0 - (-elapsed / 140.0).exp()
-  var next = Pose { tilt: approach(@tilt, goal.tilt, share, 0.002), heights: Map() }
+  var next = Pose {
+    tilt: approach(@tilt, goal.tilt, share, 0.002),
+    zoom: goal.zoom,
+    heights: Map(),
+  }
+
   for part, height in goal.heights {
     next.heights[part] = approach(@height(part), height, share, 0.2)
   }

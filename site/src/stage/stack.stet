@@ -1,15 +1,18 @@
 // The paint order, laid out as floating layers and the sealed groups round them.
+import ./camera { max_reach }
 import ../model/boxes
 import ../model/document { Document }
 import ../model/paint
 import ../model/part { Area, Part }
 import ../words/explain
 
-const max_reach = 280.0
+// The least step leaves room for a label.
+const min_step = 19.0
 const max_step = 46.0
 
 // Each wall between two layers parts them by this many more steps, so a group reads as one thing.
-const wall_steps = 0.7
+// A crowded page makes do with less.
+const max_wall_steps = 0.7
 
 // `nesting` counts the groups that the layer is in, and that includes its own.
 pub data Layer {
@@ -27,6 +30,8 @@ pub data Group { key root: Part, top: Part, area: Area, nesting: Size }
 // The layers go from the bottom up, and so do the groups, by their roots.
 pub data Stack { layers: List<Layer>, groups: List<Group> }
 
+pub fn Stack.deepest_nesting(self) -> Size { @groups.map(group => group.nesting).max() else 0 }
+
 pub fn of(document: Document) -> Stack {
   // The layers are the paint order.
   claim result.layers.size == document.nodes.size
@@ -37,6 +42,9 @@ pub fn of(document: Document) -> Stack {
   order = paint.order(document)
   areas = document.parts().map(part => boxes.area(document, part))
   roots = order.filter(at => is_group(document, at))
+  reach = max_reach(order.size)
+  spare_steps = reach / min_step - F64(order.size - 1)
+  wall_steps = min(max_wall_steps, spare_steps / F64(max(2 * roots.size, 1)))
   var stack = Stack { layers: [], groups: [] }, steps = 0.0
   for place, at in order {
     if place > 0 {
@@ -68,7 +76,7 @@ pub fn of(document: Document) -> Stack {
     }
   }
 
-  step = min(max_step, max_reach / max(steps, 1.0))
+  step = min(max_step, reach / max(steps, 1.0))
   for edit layer in stack.layers { layer.height *= step }
   stack
 }

@@ -1,5 +1,5 @@
 import ../model/notation { literal }
-import ../model/samples { sample }
+import ../model/samples { own_sample, sample }
 
 test "a group is a sealed element with members, and takes in all of their boxes" {
   stack = of(literal("0.body 1.header.opacity 2.menu.absolute.z9 2.nav 1.banner.relative.z1"))
@@ -16,8 +16,12 @@ test "a group is a sealed element with members, and takes in all of their boxes"
 }
 
 test "each layer floats well above the last, and all of them fit the picture" (seed: u32) {
-  heights = of(sample(seed)).layers.map(layer => layer.height)
-  expect every at in 1..heights.size { heights[at - 1] + 12.0 < heights[at] <= max_reach + 0.001 }
+  for document in [sample(seed), own_sample(seed)] {
+    heights = of(document).layers.map(layer => layer.height)
+    expect every at in 1..heights.size {
+      heights[at - 1] + 18.9 < heights[at] <= max_reach(heights.size) + 0.001
+    }
+  }
 }
 
 test "each sealed element's case holds just the elements that are inside it" (seed: u32) {

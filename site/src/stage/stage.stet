@@ -1,6 +1,6 @@
 // The picture of a mock page, drawn in paint order. It tilts, to show its layers.
 import ./art { Art, PlainBox }
-import ./camera { picture_height, picture_width }
+import ./camera
 import ./glass
 import ./labels { Labels }
 import ./pin { Pin }
@@ -20,7 +20,8 @@ data Press { x: F64, y: F64, tilt: Int, part: Part?, is_drag: Bool = false }
 // `pair` is the two elements that are being compared, and `tilt` is a percentage.
 pub view Stage(document: Document, pair: (Part, Part), edit tilt: Int, on.pick: Part) {
   live layout = stack.of(document)
-  live goal = pose.at_rest(@layout, @tilt)
+  live is_shop = boxes.is_shop(document)
+  live goal = pose.at_rest(@layout, @tilt, if @is_shop { 1.0 } else { labels.zoom_to_fit(@layout) })
   var shown = @goal
   var press: Press? = none
 
@@ -62,9 +63,9 @@ pub view Stage(document: Document, pair: (Part, Part), edit tilt: Int, on.pick: 
     if not start.is_drag and start.part is some(part) { on.pick(part) }
   }
 
-  <div class="stage" style.--tilt={@shown.tilt}>
+  <div class="stage" style.--tilt={@shown.tilt} style.--nesting={@layout.deepest_nesting()}>
     <svg
-      viewBox="0 0 {picture_width} {picture_height}"
+      viewBox={camera.view_box(@layout.layers.size)}
       role="img"
       aria-label="A mock page. From the top down: {names_from_top(@layout)}."
       on.pointerdown={grab(event)}
@@ -72,12 +73,7 @@ pub view Stage(document: Document, pair: (Part, Part), edit tilt: Int, on.pick: 
       on.pointerup={let_go()}
       on.pointercancel={@press = none}
     >
-      <Layers
-        layout={@layout}
-        is_shop={boxes.is_shop(document)}
-        shown={@shown}
-        on.touch={@touched = value}
-      />
+      <Layers layout={@layout} is_shop={@is_shop} shown={@shown} on.touch={@touched = value}/>
       <Pin pair={pair} overlap={boxes.overlap(document, pair.0, pair.1)} pose={@shown}/>
       <Labels stack={@layout} pair={pair} pose={@shown} on.touch={@touched = value}/>
     </svg>

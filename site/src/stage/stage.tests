@@ -3,6 +3,7 @@ import ../model/part { shop_parts }
 import ./pictures { drawn, labeled }
 import ../bench/link
 import ../bench/state { Setup }
+import ../bench/steps { compared, deepest, load, paint_order, row }
 import ../model/paint
 import ../model/samples { sample }
 
@@ -128,4 +129,44 @@ test "no label is cut off, however long its number, deep its group or wide the w
       }
     }
   }
+}
+
+test "on the deepest page, every label can be read and picked" {
+  set_time_limit(4m)
+  (stem, z_index) = each(("n", 1), ("W".repeat(38), -2_147_483_648))
+  tab = open_tab("/")
+  tab.resize(1366, 768)
+  tab.set_reduced_motion(true)
+  load(tab, deepest(stem, z_index))
+  wait(1s)
+  names = ["body"] + List.filled_by(23, at => ".{stem}{at + 1}") + [".top"]
+  expect paint_order(tab) == names.join(" ") and compared(tab) == ".{stem}23 .top"
+  expect tab.has_text(
+    css("#workbench .reasons"),
+    ".{stem}1 and .top both count as {z_index}. The tie goes to .top,",
+  )
+
+  spots = tab.bounding_boxes(css("#workbench .label text"))
+  picture = tab.bounding_box(css("#workbench .stage > svg"))
+  expect cut_off(tab) == [] and spots.all(spot => spot.height >= 11.0)
+  expect picture.y < spots[24].y and spots[0].y + spots[0].height < picture.y + picture.height
+  expect every at in 1..spots.size { spots[at].y + spots[at].height < spots[at - 1].y }
+  for name in names {
+    part = Part.from_selector(name) else panic("it's a selector")
+    tab.click(css("#workbench .label.part-{part.name()} text"))
+    expect tab.texts(css(".inspector h3")) == ["Styles of {name}"]
+  }
+
+  for width in [360, 1366] {
+    tab.resize(width, 768)
+    expect cut_off(tab) == []
+    for frame in ["html", "#workbench [role=tree]", ".paint-order", ".suggestions"] {
+      expect not tab.overflows_horizontally(css(frame))
+    }
+  }
+
+  tab.hover("position")
+  tab.drag(row("class-top"), row("class-{stem}22"))
+  expect tab.attribute(css("#workbench [role=treeitem]:has([data-part=class-top])"), "aria-level")
+    == "24"
 }

@@ -5,3 +5,9 @@ small { overflow: hidden; color: var(--muted-foreground); font-size: 0.78rem; te
 .seal { display: inline-flex; color: light-dark(#a36a00, var(--seal)); font-size: 0.8rem }
 
 .elements :global([role="treeitem"]:has(.selected)) { background: color-mix(in srgb, var(--primary) 14%, transparent) }
+
+/* A deep tree's levels share the room of six, and a long name wraps once its summary has gone. */
+.elements :global([role="treeitem"]) { --level: var(--depth); height: auto; min-height: 1.75rem }
+.elements :global([role="treeitem"] > *) { --depth: calc(var(--level) * min(1, 6 / var(--deepest))) }
+.element small { flex: 1 1 0 }
+.element :global(.name) { line-height: 1.15; margin-block: 0.15rem }

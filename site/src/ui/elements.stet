@@ -26,7 +26,11 @@ pub view Elements(document: Document, selected: Part, on.select: Part, on.change
     on.select(part_for(id))
   }
 
-  <div class="elements" on.focusout={@chosen_here = none}>
+  <div
+    class="elements"
+    style.--deepest={document.nodes.map(node => node.depth).max()}
+    on.focusout={@chosen_here = none}
+  >
     <movable.Movable
       tree={@tree}
       label="Elements"

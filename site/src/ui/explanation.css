@@ -10,7 +10,7 @@
 .trail { display: flex; flex-wrap: wrap; row-gap: 0.25rem; padding: 0; list-style: none; font-size: 0.92rem }
 li { margin: 0; white-space: nowrap }
 li + li::before { content: "›" / ""; margin-inline: 0.3rem; color: var(--muted-foreground) }
-span { display: inline-block; padding: 0.1rem 0.4rem; border: 1.5px solid transparent; border-radius: 7px }
+span { display: inline-block; max-width: 17rem; white-space: normal; padding: 0.1rem 0.4rem; border: 1.5px solid transparent; border-radius: 7px }
 b { margin-left: 0.15rem; font: 0.86em var(--font-code) }
 
 .rival span { border-color: var(--foreground) }
