@@ -160,11 +160,19 @@ fn swaps(before: Document, after: Document) -> List<Covering> {
   is_plain = not boxes.is_shop(before)
   var found = List<Covering>()
   for high, upper in parts {
+    invariant every swap: Covering {
+      found.has(swap) == (turns_over(before, after, swap) and is_passed(before, swap, high, 0))
+    }
+
     for low, lower in parts {
-      rises = was[high] < was[low] and now[high] > now[low]
-      if rises and (is_plain or boxes.overlap(before, upper, lower) is not none) {
-        found.push(Covering { upper, lower })
+      invariant every swap: Covering {
+        found.has(swap) == (turns_over(before, after, swap) and is_passed(before, swap, high, low))
       }
+
+      rises = was[high] < was[low] and now[high] > now[low]
+      counts = rises and (is_plain or boxes.overlap(before, upper, lower) is not none)
+      prove counts == turns_over(before, after, Covering { upper, lower })
+      if counts { found.push(Covering { upper, lower }) }
     }
   }
 

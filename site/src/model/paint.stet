@@ -133,10 +133,21 @@ pub fn places(document: Document, parts: [Part]) -> List<Size> {
   }
 
   stack = order(document)
-  parts.map(part => place_in(stack, document, part))
+  found = parts.map(part => place_in(stack, document, part))
+  prove every a in 0..parts.size {
+    every b in 0..parts.size {
+      (found[a] > found[b]) == covers(document, parts[a], parts[b])
+    }
+  } by {
+    paint_proofs.covering_is_coming_later(document, found[a], found[b])
+  }
+
+  found
 }
 
 fn place_in(stack: [Size], document: Document, part: Part) -> Size {
+  claim result < stack.size and document.find(part) == stack[result]
+
   at = document.find(part) else panic("it's on the page")
   stack.find(at) else panic("every element is painted")
 }
