@@ -8,7 +8,11 @@ import { extname, join } from "node:path";
 
 const types = { ".html": "text/html", ".js": "text/javascript", ".svg": "image/svg+xml" };
 
+// Every address that the browser has asked the site for.
+export const requested = [];
+
 async function serveSite(request, response) {
+  requested.push(request.url);
   const { pathname } = new URL(request.url, "http://site");
   const file = join(process.env.SITE, pathname === "/" ? "index.html" : pathname);
   const body = await readFile(file).catch(() => null);

@@ -1,0 +1,141 @@
+#!/usr/bin/env node
+// A loaded page stacks as Chromium stacks the very same text, and nothing in it is fetched.
+import assert from "node:assert/strict";
+import { requested, withChromium } from "./chromium.mjs";
+
+let seed = 1;
+const below = (limit) => (seed = seed * 48271 % 2147483647) % limit;
+const oneOf = (choices) => choices[below(choices.length)];
+
+// None of these moves a box off the point that's tried.
+const effects = {
+  "opacity": ["1", "100%", "1.5", ".1e1", "0.99999999", "99.999999%", ".9999999", "99.99999%", "5E-1", "-1"],
+  "transform": ["none", "n\\6f ne", "translate( 0 , 0 )/**/scale(1)"],
+  "filter": ["NONE", "blur(0)"],
+  "backdrop-filter": ["none", "sepia()"],
+  "isolation": ["auto", "Isolate"],
+  "mix-blend-mode": ["Normal", "screen"],
+  "clip-path": ["none", "inset(-1px)"],
+  "mask-image": ["none", "url('data:,;}/*')", "URL(data:,;}/*)"],
+  "perspective": ["none", "0"],
+  "translate": ["none", "0 0"],
+  "rotate": ["none", "0turn"],
+  "scale": ["none", "100%"],
+};
+const choices = {
+  ...effects,
+  "will-change": ["auto", "color", "color,OPACITY", ...Object.keys(effects)],
+  "position": ["static", "relative", "Relative", "absolute", "\\61 bsolute", "fixed", "sticky"],
+  "z-index": ["AUTO", "-1", "-0", "+1", "01", "2", "2147483647", "99999999999", "-99999999999"],
+  "content": [`"} z-index: 9; /*"`, `'\\';{'`],
+  "--x": ["{ opacity: 0; .a { } }", ""],
+};
+
+const gap = () => oneOf(["", " ", " ", "\n\t", "/* } z-index: 7; ' */"]);
+
+function declaration() {
+  const property = oneOf(["position", "z-index", oneOf(Object.keys(choices))]);
+  const importance = oneOf(["", "", "", "!important", `!${gap()}IMPORTANT`]);
+  return [oneOf([property, property.toUpperCase()]), ":", oneOf(choices[property]), importance, ";"]
+    .map((piece) => gap() + piece).join("");
+}
+
+function randomPage() {
+  let css = "", depth = 0;
+  const fill = () => { for (let left = depth ? below(5) : 0; left > 0; left--) css += declaration(); };
+  for (let left = 1 + below(24); left > 0; left--) {
+    css += `${gap()}${oneOf([".n", ".N", "#n", "x-n", "X-N"])}${left}${gap()}{`;
+    depth++;
+    fill();
+    while (depth > 0 && (left === 1 || below(2))) {
+      css += "}";
+      depth--;
+      fill();
+    }
+  }
+
+  return css;
+}
+
+// This runs in the page. For each text, it gives the workbench's order and then Chromium's.
+async function stackBothWays(find, texts) {
+  (await find(".tools [aria-expanded]")).click();
+  const box = await find(".own-page textarea");
+  const host = document.body.appendChild(document.createElement("div"));
+  host.style.cssText = "position: fixed; top: 0; left: 0";
+  const root = host.attachShadow({ mode: "open" });
+
+  function build(parent, rules) {
+    for (const rule of [...rules].filter((rule) => rule.selectorText)) {
+      const [, sign, name] = rule.selectorText.match(/^(?:& )?([.#]?)(.*)$/);
+      const element = parent.appendChild(document.createElement(sign ? "div" : name));
+      if (sign) element.setAttribute(sign === "." ? "class" : "id", name);
+      element.dataset.selector = sign ? sign + name : element.localName;
+      element.style.cssText = "display: block; width: 8px; height: 8px; margin-bottom: -8px";
+      build(element, rule.cssRules);
+    }
+  }
+
+  const answers = [];
+  for (const text of texts) {
+    box.value = text;
+    box.dispatchEvent(new Event("input", { bubbles: true }));
+    box.form.requestSubmit();
+    await new Promise(requestAnimationFrame);
+    const shown = [...document.querySelectorAll(".paint-order button, .own-page [role=alert]")];
+
+    const sheet = new CSSStyleSheet();
+    sheet.replaceSync(text);
+    root.adoptedStyleSheets = [sheet];
+    root.replaceChildren();
+    build(root, sheet.cssRules);
+    const real = root.elementsFromPoint(4, 4).flatMap((hit) => hit.dataset.selector ?? []).reverse();
+    answers.push([shown.map((each) => each.textContent), ["body", ...real]]);
+  }
+
+  return answers;
+}
+
+// So does this. It loads a text or else follows a link in the same tab, and has the browser check.
+async function check(find, text, fragment) {
+  (await find(".tools [aria-expanded]")).click();
+  const box = await find(".own-page textarea");
+  if (fragment) {
+    location.hash = fragment;
+  } else {
+    box.value = text;
+    box.dispatchEvent(new Event("input", { bubbles: true }));
+    box.form.requestSubmit();
+  }
+
+  await find("#workbench .label.part-class-drop");
+  (await find(".second-opinion button")).click();
+  await find(".second-opinion .success");
+  await new Promise((resolve) => setTimeout(resolve, 500));
+  return [document.querySelector("#workbench .reasons").textContent, Object.values(sessionStorage)];
+}
+
+await withChromium(async (inTab) => {
+  const barWith = (style) => `.bar { ${style}; .drop { position: absolute; z-index: 9 } } .promo { position: relative; z-index: 1 }`;
+
+  // A random page seldom hangs on one value, so each is tried by itself too.
+  const texts = Object.entries(choices)
+    .flatMap(([property, values]) => values.map((value) => barWith(`${property}: ${value}`)))
+    .concat(Array.from({ length: 150 }, randomPage));
+  const answers = await inTab("", stackBothWays, texts);
+  assert.deepEqual(texts.filter((_, at) => `${answers[at][0]}` !== `${answers[at][1]}`), []);
+
+  for (const style of [
+    `mask-image: url("a;b}&+ <b>.png")`,
+    "filter: url(/secret.png#a)",
+    `clip-path: url("/secret.png#<img src=secret.png>")`,
+    `mask-image: url(data:image/png;base64,${"AB+/".repeat(25_000)})`,
+  ]) {
+    const [reasons, stored] = await inTab("", check, barWith(style), "");
+    const [linked] = await inTab("", check, "", stored.find((value) => value.startsWith("?page=")));
+    assert.ok(reasons.includes(`by ${style},`) && linked === reasons, style.slice(0, 50));
+  }
+
+  assert.ok(requested.includes("/"));
+  assert.deepEqual(requested.filter((address) => address.includes(".png")), []);
+});
