@@ -16,7 +16,7 @@ pub view Closing() {
       </ol>
       <h3>"What this model leaves out"</h3>
       <p class="small-print">
-        <Prose text="Every element here is a plain block, and keeps its spot however it’s styled or moved. `body` stands for the whole page, but the real root is `html`, so a negative number can sink under a real `body`’s background if `html` has one too. Real pages have more seals, such as `contain: paint`, the `mask` shorthand, `transform-style: preserve-3d`, `will-change: position` and a running animation of an effect. A flex or grid item obeys `z-index` with no `position`. Floats and text have steps of their own in the paint order, and `overflow` can cut a menu off without covering it. An open popover or modal dialog goes in the top layer, over every group, which is often the best fix of all."/>
+        <Prose text="Every element here is a plain block, and keeps its spot however it’s styled or moved. `body` stands for the whole page, but the real root is `html`, so a negative number can sink under a real `body`’s background if `html` has one too. Real pages have more seals, such as `contain: paint`, the `mask` shorthand, `transform-style: preserve-3d`, `will-change: position` and a running animation of an effect. A flex or grid item obeys `z-index` with no `position`. Floats and text have steps of their own in the paint order, and `overflow`, a `clip-path` or a mask can cut a menu off without covering it. An open popover or modal dialog goes in the top layer, over every group, which is often the best fix of all. When you load your own CSS, its layout is skipped, and most of its effects’ values are taken on trust."/>
       </p>
     </div>
   </footer>
