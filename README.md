@@ -3,10 +3,10 @@
 An essay that you can play with, about CSS stacking contexts. It tilts a mock page into layers, to show why no `z-index` can lift a menu out of its parent's group.
 
 - **Six chapters** each ask you to predict what covers what. Then the page is painted and tilts, and you can switch properties or drag an element to another parent.
-- **The workbench** lets you restyle or move anything. Choose any two elements to see the ancestors whose comparison settled it, and the single changes that would reverse it. A click makes one. It has Undo, a link to share, and a button that checks the paint order against your own browser.
+- **The workbench** lets you restyle or move anything. Choose any two elements to see the ancestors whose comparison settled it, and the single changes that would reverse it. A click makes one. It has Undo, a link to share, and a button that checks the paint order against your own browser. It also takes your own CSS.
 - **Random puzzles** follow, for practice.
 
-Each tab keeps its workbench's page and pair through a reload, though not its Undo. If the browser can't store them, it asks before leaving. To keep them after the tab is closed, copy the link. Predictions, the chapters' switches and the puzzles' score aren't kept.
+Each tab keeps its workbench's page and pair through a reload, though not its Undo. If the browser can't store them, it asks before leaving. To keep them after the tab is closed, copy the link. Predictions, the chapters' switches, the puzzles' score, a text that hasn't been loaded and the note on what was skipped aren't kept.
 
 It's written in Stet, whose pages are experimental, and it has only been tried in Chromium. These need Node 22.15 or later, and the tests need Chromium.
 
@@ -14,6 +14,11 @@ It's written in Stet, whose pages are experimental, and it has only been tried i
     stet test           # runs the tests, and with --scripts those in site/test too
     stet prove          # proves the claims
     stet release        # writes the site to site/dist
+
+## Questions for the owner
+
+- Should the note warn of more? `will-change: position`, `-webkit-backdrop-filter`, `transform-style` and `animation` can all seal on a real page. They're listed as skipped, with no warning, since the ticket's list doesn't have them.
+- Should a name such as `.2xl` load? Its characters are allowed, but a browser drops that rule, so the page wouldn't stack as it does there. It's refused.
 
 ## The rules
 
@@ -38,9 +43,13 @@ The rule has a limit: the model has no offsets, and its transforms shift nothing
 - **What seals.** `opacity` does below 1 or 100%, `isolation` as `isolate`, and `mix-blend-mode` unless it's `normal`. `transform`, `filter`, `backdrop-filter`, `clip-path`, `mask-image`, `perspective`, `translate`, `rotate` and `scale` do unless they're `none`. `will-change` does if it names any of those.
 - **What's skipped.** Every other property is, and so is any other name in `will-change` but `auto`. A note lists them, and warns of those that begin with `display`, `float`, `overflow`, `contain` or `mask`.
 - **What's refused.** Broken syntax, at-rules, other selectors and too many rules are. So is a `position`, `z-index`, `opacity` or `isolation` that isn't one of its plain keywords or numbers, and `var()` or a keyword such as `inherit` in any property that counts. A refusal gives the line and the reason, and changes nothing.
-- **Other values are taken on trust.** So `transform: banana` seals here, though a browser would drop it.
+- **Other values are taken on trust.** So `transform: banana` seals here, though a browser would drop it. "Check with my browser" drops it too, and so may disagree. It stacks the usual value in place of any other that's taken on trust, so that nothing is fetched.
 - **Loading** a different page is one step of Undo. The pair stays if both names remain, and otherwise is the last two elements, counting the body.
 - **The boxes** keep their pictures and spots if all the names are the shop's. Otherwise they're plain, and all overlap each other.
+- **Only what counts is kept.** An effect that doesn't seal is dropped, and so is a skipped name in `will-change`. An opacity is read in 32 bits, as in a browser, so 0.99999999 is 1. An effect that's unticked and ticked again gets the usual value.
+- **The box follows the workbench.** It's rewritten when the page changes, or when it's opened again. "Bring back what I wrote" then restores the last text that the reader wrote. The note stays with its page through changes and Undo.
+- **More than six side effects** are folded.
+- **A link** whose query would be over 2,000 characters has it after a `#`, where no server can refuse it. A link with a value that the box wouldn't load is damaged.
 
 These must always hold:
 
@@ -55,25 +64,30 @@ These must always hold:
 - Ties follow document order. Of two elements that compete directly, the higher level is on top, and at equal levels the later one is. Siblings that are styled alike never trade places.
 - Any two elements get a verdict. It agrees with the paint order, and names the two elements or ancestors of theirs that settled it, with a reason that's true of them.
 - The two lines of ancestors run together from the body, and part at just the two that the verdict names. Where one element is painted with the other, the lower one's line ends there.
-- A change does what it says, and nothing else. A restyling alters one property of one element. A move takes an element's children along, lands just before the sibling that's named or else last, and leaves every other parent and all the styles and the rest of the order alone. A change is refused only if it would change the body, names an element that isn't there or a sibling in another parent, or would put an element inside itself.
+- A change does what it says, and nothing else. A restyling alters one property of one element, and every other effect keeps its value. A move takes an element's children along, lands just before the sibling that's named or else last, and leaves every other parent and all the styles and the rest of the order alone. A change is refused only if it would change the body, names an element that isn't there or a sibling in another parent, or would put an element inside itself.
 - Every suggested fix can be made, and puts the chosen element after the other in the paint order. That holds because each is tried before it's suggested.
 - No fix is missed. Whenever any single change would reverse a comparison, just one fix of that kind is suggested for that element. The kinds are a position, a `z-index`, adding an effect, removing a particular effect, and a move.
 - A fix's side effects are all the other overlapping pairs that trade places, and no others.
 - Every fix lists just the elements that the rule above says it may move, once each and in document order, and there are words of warning for any list that isn't empty. If it's empty, every element keeps its parent and its anchor, and no position changes but between `static` and `relative`.
 - A typed whole number of any length is read as itself, or as the cap that it's past, and is marked as capped only then. Anything else but `auto` or a blank is refused.
+- On a page with a name that isn't the shop's, any two boxes overlap.
+- After a load, the pair is the old one if both are there, and otherwise the last two elements. It always gets a verdict.
 - The layers that the picture is drawn from are in paint order.
 
-Working out the order, a verdict, a change or the fixes always ends, without a panic. The proofs suppose that the stack and memory don't run out, and a page has at most eleven elements.
+Working out the order, a verdict, a change or the fixes always ends, without a panic. The proofs suppose that the stack and memory don't run out, and a page has at most 24 elements and the body.
 
-**Where the proofs stop.** They take as given what seals an element, what level a style has, where each box lies and which boxes overlap. They begin at a change or a typed text, so turning a drop, or a number that's been read, into a change is only tested. They end at the values that a view is handed, and say nothing of what it draws. The rule for a warning is taken as given too, and no test measures what really moves in a browser.
+**Where the proofs stop.** They take as given what seals an element, what level a style has, which effects a `will-change` names, whose names are the shop's and where each box lies. They begin at a page, a change or a typed number's text, so reading CSS or a link is only tested, and turning a drop, or a number that's been read, into a change is too. They end at the values that a view is handed, and say nothing of what it draws. The rule for a warning is taken as given too, and no test measures what really moves in a browser.
 
 ### Checked as it runs
 
-That a page is one tree, with no element twice, is checked whenever one is read or made. A change that makes sense is proved to pass that check.
+That a page is one tree, with no element twice, is checked whenever one is read or made. A link's page is also checked to load back from its own CSS. A change that makes sense is proved to leave a tree.
 
 ### Only tested
 
 - That the model is CSS, which includes what seals and what level a style has. Generated pages, whose elements have up to three effects, are compared with a separate version of the CSS specification's steps. Sixty of them, and each seal by itself, are compared with real elements in Chromium.
+- That a reader's CSS is read as a browser reads it. A script gives Chromium and the workbench the same 150 generated texts, and about 70 values one at a time, and compares their orders. What's refused and what's skipped are tested by examples.
+- That the box's text and the link load back as the same page, on generated pages with awkward names and values. A script checks that no address in a value is requested.
+- That 24 elements stay readable and quick. Every label of the deepest page is measured and clicked in a window 1366 wide. On a phone, the picture's labels for very long names are small, and the paint order is easier to read. A script times a change on sixteen shapes of page, and allows a second for a busy machine. The slowest took about 90 ms.
 - That the caps are a browser's. Numbers of up to 100,000 digits are compared with what Chromium makes of the same text.
 - That "Check with my browser" says when it disagrees. Extra style rules make Chromium give every order of three elements, and leave each one out.
 - That the picture shows those layers. Its shapes are read back in every chapter and on twelve generated pages, and each box is measured against the model's. No test looks at its pixels.
@@ -86,10 +100,11 @@ That a page is one tree, with no element twice, is checked whenever one is read 
 | In site/src | |
 |-|-|
 | model | The rules and their proofs, with no vars or views. Start at paint.stet. changes.stet says what a change has to do, likeness.stet what a comparison depends on, and placement.stet what a fix may move |
+| css | Reading a reader's CSS: its tokens, what each value means, and its rules |
 | words | Verdicts, fixes and documents as text |
 | stage | The tilting picture, in SVG |
 | ui | Views that the essay and the workbench share |
 | essay | The opening, the chapters and the puzzles |
 | bench | The workbench |
 
-Of Stet's parts, it uses the look, icons, toasts, extra/tree_view, extra/code_view and extra/undo. It leaves out extra/zoomable, since a drag here tilts the picture and there's nothing to pan to, and extra/panes, since the workbench is a figure in a scrolling essay and doesn't fill a window. The lists of elements are too short to need a combobox, so they're plain selects.
+Of Stet's parts, it uses the look, icons, toasts, extra/tree_view, extra/code_view and extra/undo. It leaves out extra/zoomable, since a drag here tilts the picture and there's nothing to pan to, and extra/panes, since the workbench is a figure in a scrolling essay and doesn't fill a window. The lists of elements are too short to need a combobox, so they're plain selects. The text box is code_view's `CodeField`, and isn't in a dialog, since it has to stay in sight of the changes that it follows.
