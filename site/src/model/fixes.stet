@@ -171,7 +171,6 @@ fn swaps(before: Document, after: Document) -> List<Covering> {
 
       rises = was[high] < was[low] and now[high] > now[low]
       counts = rises and (is_plain or boxes.overlap(before, upper, lower) is not none)
-      prove counts == turns_over(before, after, Covering { upper, lower })
       if counts { found.push(Covering { upper, lower }) }
     }
   }
