@@ -11,3 +11,8 @@ small { overflow: hidden; color: var(--muted-foreground); font-size: 0.78rem; te
 .elements :global([role="treeitem"] > *) { --depth: calc(var(--level) * min(1, 6 / var(--deepest))) }
 .element small { flex: 1 1 0 }
 .element :global(.name) { line-height: 1.15; margin-block: 0.15rem }
+
+/* The line that shows where a drop will land is indented less too. */
+.elements :global([role="treeitem"])::before, .elements :global([role="treeitem"])::after {
+  --depth: calc(var(--level) * min(1, 6 / var(--deepest)));
+}
