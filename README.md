@@ -17,12 +17,23 @@ It's written in Stet, whose pages are experimental, and it has only been tried i
 
 ## Questions for the owner
 
-- Should the note warn of more? `will-change: position`, `-webkit-backdrop-filter`, `transform-style` and `animation` can all seal on a real page. They're listed as skipped, with no warning, since the ticket's list doesn't have them.
-- Should a name such as `.2xl` load? Its characters are allowed, but a browser drops that rule, so the page wouldn't stack as it does there. It's refused.
+- Should a static loser be raised to a tie with a winner at 2147483647? There's no number that's one more, so the raise isn't offered. That same number would do when the loser comes later in the HTML.
 
 ## The rules
 
 The model follows CSS's paint order for plain blocks. An element is *sealed* if it's `fixed` or `sticky`, if it's positioned and has a `z-index`, or if it has one of thirteen effects, such as `opacity`. A static element's `z-index` is ignored. Each box keeps its spot however it's styled or moved, and the body can't be changed. It stands for the root, which in real CSS is `html`. Flex and grid items, floats, text, clipping and the top layer are left out, and the essay says so.
+
+**One fix raises a static element,** as in "Set position: relative and z-index: 2 on .bar". Every other fix is a single change.
+
+- It's for the loser of the two elements that settled the comparison, if that one is static and isn't the body. That may be the hidden element itself.
+- Its number is one more than the winner's, and replaces any that the loser has. A winner that's static, or whose `z-index` is `auto`, counts as 0.
+- It's left out where `position: relative` alone would do, and where the winner has the largest number there is. Like any fix, it's also left out if it doesn't work, which is when the element on top is inside the loser.
+- It comes first, has side effects, a warning and a color like any other, and is one step of Undo.
+
+These must always hold:
+
+- A raise changes one element's position and `z-index`, and nothing else.
+- The other fixes, and their order, are the same with it as without it.
 
 **A fix warns of what it may move on a real page,** and then isn't colored as harmless.
 
@@ -38,10 +49,11 @@ The rule has a limit: the model has no offsets, and its transforms shift nothing
 
 "Use my own page" opens a text box that holds the workbench's page as nested CSS, to copy, edit or replace.
 
-- **Each rule is an element,** and a rule inside it is its child. There are 1 to 24. A selector is one class, id or tag, with a name of up to 40 ASCII letters, digits, hyphens and underscores. None comes twice, and none is `body` or `html`.
+- **Each rule is an element,** and a rule inside it is its child. There are 1 to 24. A selector is one class, id or tag, with a name of up to 40 ASCII letters, digits, hyphens and underscores. None comes twice, and none is `body` or `html`. A name can't begin as a number does, like `.2xl`, since a browser drops that rule.
 - **Comments, strings, spacing, letter case, repeats and `!important`** work as in CSS. A `z-index` is capped as when it's typed.
 - **What seals.** `opacity` does below 1 or 100%, `isolation` as `isolate`, and `mix-blend-mode` unless it's `normal`. `transform`, `filter`, `backdrop-filter`, `clip-path`, `mask-image`, `perspective`, `translate`, `rotate` and `scale` do unless they're `none`. `will-change` does if it names any of those.
-- **What's skipped.** Every other property is, and so is any other name in `will-change` but `auto`. A note lists them, and warns of those that begin with `display`, `float`, `overflow`, `contain` or `mask`.
+- **What's skipped.** Every other property is, and so is any other name in `will-change` but `auto`. A note lists them.
+- **What's warned of.** The note warns of skipped names that begin with `display`, `float`, `overflow`, `contain`, `mask`, `animation`, `transform-style` or `content-visibility`, and of any of the thirteen effects with `-webkit-` before its name. In a `will-change`, it warns of all those, and of `position` and `z-index`. This list isn't complete: a skipped property that gets no warning, such as `view-transition-name`, may still change the answer on a real page.
 - **What's refused.** Broken syntax, at-rules, other selectors and too many rules are. So is a `position`, `z-index`, `opacity` or `isolation` that isn't one of its plain keywords or numbers, and `var()` or a keyword such as `inherit` in any property that counts. A refusal gives the line and the reason, and changes nothing.
 - **Other values are taken on trust.** So `transform: banana` seals here, though a browser would drop it. "Check with my browser" drops it too, and so may disagree. It stacks the usual value in place of any other that's taken on trust, so that nothing is fetched.
 - **Loading** a different page is one step of Undo. The pair stays if both names remain, and otherwise is the last two elements, counting the body.
