@@ -104,6 +104,19 @@ test "the note lists what was skipped, and warns of what may change the real ans
   ]
 }
 
+test "a prefixed effect, an animation and will-change: position are warned of, and don't seal" {
+  tab = open_tab("/")
+  load(
+    tab,
+    `.a { -webkit-transform: translateZ(0); -webkit-font-smoothing: auto; animation-name: fade; will-change: position, top }`,
+  )
+  expect tab.texts(css("#workbench .trail.won li")) == ["body", ".a flow"]
+  expect note(tab) == [
+    "Skipped -webkit-transform, -webkit-font-smoothing, animation-name, position (in will-change) and top (in will-change).",
+    "On a real page, -webkit-transform, animation-name and position (in will-change) may change the answer.",
+  ]
+}
+
 test "a refusal gives its line, and leaves the text and the workbench as they were" {
   set_time_limit(2m)
   tab = open_tab("/")

@@ -8,6 +8,9 @@ import ../model/style { Applied, Effect, Style }
 // `skipped` has each name once, in the text's order. `capped` has the elements whose z-index was.
 pub data Sheet { document: Document, skipped: List<Text>, capped: List<Part> }
 
+// This follows a skipped name that a `will-change` gave.
+pub const in_will_change = " (in will-change)"
+
 data Declaration { setting: Setting, is_important: Bool }
 data Rule { depth: u8, part: Part, declarations: List<Declaration> = [] }
 
@@ -115,9 +118,7 @@ fn Reader.declare(edit self, item: [Token]) {
   }
 
   if setting is :effect(:will_change, _) {
-    for name in values.other_names(value) {
-      _ = @skipped.add("{name.lower_ascii()} (in will-change)")
-    }
+    for name in values.other_names(value) { _ = @skipped.add(name.lower_ascii() + in_will_change) }
   }
 
   // The rule that's open at this depth is the latest one there.
