@@ -61,6 +61,7 @@ pub spec fn is_restyled(was: Style, change: Change, now: Style) -> Bool {
             none
           }
       }
+    :raise(_, z_index) => now == Style { position: :relative, z_index, effects: was.effects }
     :move(..) => now == was
   }
 }

@@ -11,17 +11,19 @@ pub const max_elements = 24
 
 pub data Node { depth: u8, part: Part, style: Style = Style {} }
 
+// `raise` sets `position: relative` and a z-index together.
 pub type Change =
   | set_position(part: Part, position: Position)
   | set_z_index(part: Part, z_index: ZIndex?)
   | set_effect(part: Part, effect: Effect, is_on: Bool)
+  | raise(part: Part, z_index: ZIndex)
   | move(part: Part, parent: Part, before: Part?)
 
 // The element that's changed.
 pub fn Change.part(self) -> Part {
   match self {
-    :set_position(part, _) | :set_z_index(part, _) | :set_effect(part, _, _) | :move(part, _, _) =>
-      part
+    :set_position(part, _) | :set_z_index(part, _) | :set_effect(part, _, _) => part
+    :raise(part, _) | :move(part, _, _) => part
   }
 }
 
@@ -111,6 +113,10 @@ pub fn Document.after(self, change: Change) -> Document? {
     :set_position(_, position) => nodes[at].style.position = position
     :set_z_index(_, z_index) => nodes[at].style.z_index = z_index
     :set_effect(_, effect, is_on) => nodes[at].style.set_effect(effect, is_on)
+    :raise(_, z_index) => {
+      nodes[at].style.position = :relative
+      nodes[at].style.z_index = z_index
+    }
     :move(_, parent, before) => nodes = try @moved(at, try @find(parent), before)
   }
 

@@ -20,6 +20,13 @@ test "a style changes on one element" {
     == "0.body 1.header 2.nav 3.menu.absolute 1.main.filter 2.banner 2.card"
 }
 
+test "a raise sets a position and replaces a z-index, and leaves all else" {
+  before = literal("0.body 1.header.z-5.opacity~_2E9 2.menu.absolute.z9 1.banner.z3")
+  expect before.after(:raise(:header, 2))
+    == literal("0.body 1.header.relative.z2.opacity~_2E9 2.menu.absolute.z9 1.banner.z3")
+  expect before.after(:raise(:body, 2)) is none
+}
+
 test "an element moves with all that it holds" {
   expect after(:move(:nav, :body, none))
     == "0.body 1.header 1.main 2.banner 2.card 1.nav 2.menu.absolute"

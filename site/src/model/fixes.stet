@@ -49,6 +49,7 @@ type Kind =
   | renumber(Part)
   | seal(Part)
   | remove_effect(Part, Effect)
+  | raise(Part)
   | move(Part)
 
 spec fn kind_of(change: Change) -> Kind {
@@ -57,6 +58,7 @@ spec fn kind_of(change: Change) -> Kind {
     :set_z_index(part, _) => :renumber(part)
     :set_effect(part, _, true) => :seal(part)
     :set_effect(part, effect, false) => :remove_effect(part, effect)
+    :raise(part, _) => :raise(part)
     :move(part, _, _) => :move(part)
   }
 }
@@ -145,6 +147,7 @@ fn are_alike(a: Change, b: Change) -> Bool {
   a.part() == b.part() and match (a, b) {
     (:set_position(..), :set_position(..))
       | (:set_z_index(..), :set_z_index(..))
+      | (:raise(..), :raise(..))
       | (:move(..), :move(..)) => true
     (:set_effect(_, _, true), :set_effect(_, _, true)) => true
     else => a == b

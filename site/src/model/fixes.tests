@@ -124,6 +124,7 @@ fn idea(change: Change) -> Text {
     :set_z_index(part, _) => "renumber {part.name()}"
     :set_effect(part, _, true) => "seal {part.name()}"
     :set_effect(part, effect, false) => "take {effect.name} off {part.name()}"
+    :raise(part, _) => "raise {part.name()}"
     :move(part, _, _) => "move {part.name()}"
   }
 }

@@ -22,6 +22,8 @@ pub fn displaced(before: Document, change: Change, after: Document) -> List<Part
     :move(..) => true
     :set_position(part, position) =>
       before.style_of(part) is some(style) and not are_placed_alike(style.position, position)
+    :raise(part, _) =>
+      before.style_of(part) is some(style) and not are_placed_alike(style.position, :relative)
     else => false
   }
 

@@ -27,6 +27,19 @@ test "a new position names the element alone, unless it's between static and rel
   }
 }
 
+test "a raise names what position: relative would" {
+  for was in Position.all {
+    expected: List<Part> = match was {
+      :static => [:menu]
+      :relative => []
+      else => [:header]
+    }
+
+    page = "0.body 1.header.{was.name} 2.nav.sticky 2.menu.absolute 2.chat.fixed"
+    expect named(page, :raise(:header, 1)) == expected
+  }
+}
+
 test "eight effects anchor the absolute and fixed boxes inside them, and no others" {
   inside = "2.chat.fixed 2.nav 3.menu.absolute 2.card.relative 2.banner.sticky 1.glow.absolute"
   for effect in Effect.all {

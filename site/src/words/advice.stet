@@ -11,6 +11,7 @@ pub fn instruction(change: Change) -> Text {
     :set_z_index(part, none) => "Remove `z-index` from {name(part)}"
     :set_effect(part, effect, true) => "Add `{effect.usual().declaration()}` to {name(part)}"
     :set_effect(part, effect, false) => "Remove `{effect.property}` from {name(part)}"
+    :raise(part, z_index) => "Set `position: relative` and `z-index: {z_index}` on {name(part)}"
     :move(part, _, some(before)) => "Move {name(part)} to just before {name(before)}"
     :move(part, parent, none) => "Move {name(part)} to the end of {name(parent)}"
   }
@@ -42,6 +43,7 @@ test "each kind of change reads as something to do" {
     :set_z_index(:nav, -1),
     :set_effect(:nav, :isolation, true),
     :set_effect(:nav, :will_change, false),
+    :raise(:nav, 2),
     :move(:nav, :main, :card),
     :move(:nav, :main, none),
   ]
@@ -51,6 +53,7 @@ test "each kind of change reads as something to do" {
     "Set z-index: -1 on .nav",
     "Add isolation: isolate to .nav",
     "Remove will-change from .nav",
+    "Set position: relative and z-index: 2 on .nav",
     "Move .nav to just before .card",
     "Move .nav to the end of .main",
   ]
