@@ -1,4 +1,4 @@
-// The single changes that would reverse a comparison. A click makes one.
+// The changes that would reverse a comparison. A click makes one.
 import ./state
 import ../model/document { Change, Document }
 import ../model/fixes

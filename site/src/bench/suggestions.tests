@@ -1,7 +1,7 @@
 import test_tabs { BrowserTab, css, open_tab }
 import ./link
 import ./state { Setup }
-import ./steps { deepest, headline, layers, load, said_of, shop_layers }
+import ./steps { deepest, headline, layers, load, paint_order, said_of, shop_layers, text_box }
 import ../model/samples { sample }
 
 with test_tabs
@@ -124,4 +124,99 @@ test "a long list of side effects is folded, and unfolding it doesn't make the f
   expect said_of(tab, "Set z-index: 2 on .n1")
     == "22 side effects Also puts {List.filled_by(22, at => ".n{at + 1} over .top").join("; ")}."
   expect headline(tab) == ".top covers .n23."
+}
+
+const first_fix = css(".suggestions li:first-child")
+const first_button = css(".suggestions li:first-child button")
+
+fn is_first_harmless(tab: BrowserTab) -> Bool {
+  tab.count(css(".suggestions li:first-child .clean")) == 1
+}
+
+fn compare(tab: BrowserTab, first: Str, second: Str) {
+  tab.type("First element", first)
+  tab.type("Second element", second)
+}
+
+// Loads a page on which `.promo` covers `.drop`, and compares those two.
+fn load_bar(tab: BrowserTab, bar: Str, promo: Str = "position: relative; z-index: 1") {
+  load(tab, ".bar \{ {bar}; .drop \{ position: absolute; z-index: 9999 } } .promo \{ {promo} }")
+  compare(tab, ".drop", ".promo")
+  expect headline(tab) == ".promo covers .drop."
+}
+
+test "a static ancestor is raised by one click, keeps its seal, and comes back by one Undo" {
+  tab = open_tab("/")
+  load_bar(tab, "opacity: .9")
+  expect tab.texts(first_fix) == [
+    "Set position: relative and z-index: 2 on .bar Also puts .bar over .promo. On a real page, this may move .drop.",
+  ]
+  expect not is_first_harmless(tab)
+
+  tab.click("Show 3 more")
+  expect tab.texts(instructions)[1..] == [
+    "Remove opacity from .bar",
+    "Move .drop to the end of body",
+    "Set z-index: -1 on .promo",
+    "Set position: static on .promo",
+    "Move .promo to the end of .bar",
+    "Move .bar to the end of .promo",
+  ]
+
+  tab.click(first_button)
+  expect paint_order(tab) == "body .promo .bar .drop"
+  expect tab.value(text_box)
+    .starts_with(".bar \{\n  position: relative;\n  z-index: 2;\n  opacity: .9;\n")
+
+  tab.click("Undo")
+  expect paint_order(tab) == "body .bar .drop .promo"
+  expect tab.value(text_box).starts_with(".bar \{\n  opacity: .9;\n")
+}
+
+test "a raise has no warning if the ancestor was already the anchor" {
+  tab = open_tab("/")
+  load_bar(tab, "transform: scale(1)")
+  expect tab.texts(first_fix)
+    == ["Set position: relative and z-index: 2 on .bar Also puts .bar over .promo."]
+  expect not is_first_harmless(tab)
+}
+
+test "the shop's card is raised, and that's harmless" {
+  tab = open_tab("/")
+  compare(tab, ".tooltip", ".banner")
+  expect tab.texts(first_fix)
+    == ["Set position: relative and z-index: 2 on .card No other overlap changes."]
+  expect is_first_harmless(tab)
+}
+
+test "a raise takes no notice of the numbers that static elements have" {
+  tab = open_tab("/")
+  load_bar(tab, "opacity: .9; z-index: -5", promo: "opacity: .9; z-index: 50")
+  expect tab.texts(instructions)[0] == "Set position: relative and z-index: 1 on .bar"
+}
+
+test "an ancestor whose number is already enough is only given a position" {
+  tab = open_tab("/")
+  load_bar(tab, "opacity: .9; z-index: 7")
+  expect said_of(tab, "Set position: relative on .bar").starts_with("Also puts .bar over .promo.")
+  expect not tab.texts(instructions).any(text => text.contains(" and "))
+}
+
+test "the hidden element itself may be raised" {
+  tab = open_tab("/")
+  load(tab, `.note { } .promo { position: relative; z-index: 40 }`)
+  expect tab.texts(instructions)[0] == "Set position: relative and z-index: 41 on .note"
+  expect is_first_harmless(tab)
+}
+
+test "a raise outbids the winner in its own group, and nothing outside it" {
+  tab = open_tab("/")
+  load(
+    tab,
+    `.app { isolation: isolate; .bar { filter: blur(0); .drop { position: absolute; z-index: 9 } } .promo { position: relative; z-index: 3 } } .help { position: fixed; z-index: 500 }`,
+  )
+  compare(tab, ".drop", ".promo")
+  expect tab.texts(instructions)[0] == "Set position: relative and z-index: 4 on .bar"
+  tab.click(first_button)
+  expect paint_order(tab) == "body .app .promo .bar .drop .help"
 }

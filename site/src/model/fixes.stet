@@ -1,4 +1,4 @@
-// Single changes that put one element on top of another. They're found by trying them.
+// Changes that put one element on top of another. They're found by trying them.
 import ./boxes
 import ./changes { can_make, precedes }
 import ./document { Change, Document, Node }
@@ -7,6 +7,7 @@ import ./paint { covers }
 import ./part { Part }
 import ./placement
 import ./style { Effect, Position, ZIndex }
+import ./verdict
 
 part fixes_proofs
 
@@ -16,7 +17,7 @@ pub data Covering { upper: Part, lower: Part }
 // `displaced` has the elements that it may move on a real page.
 pub data Fix { change: Change, side_effects: List<Covering>, displaced: List<Part> }
 
-// The gentlest fix of each kind for each element, with the gentlest of all first.
+// The raise, where there is one, and then the single changes.
 pub fn to_lift(document: Document, chosen: Part, other: Part) -> List<Fix> {
   // Every suggested fix really puts the chosen element on top.
   claim every fix in result { lifts(document, fix.change, chosen, other) }
@@ -29,7 +30,27 @@ pub fn to_lift(document: Document, chosen: Part, other: Part) -> List<Fix> {
   claim never panics except ["deep recursion"]
   claim terminates
 
+  singles = single_changes(document, chosen, other)
+  if raise_for(document, chosen, other) is some(raise) { [raise] + singles } else { singles }
+}
+
+// The gentlest fix of each kind for each element, with the gentlest of all first.
+fn single_changes(document: Document, chosen: Part, other: Part) -> List<Fix> {
   first_of_each_kind(all_that_work(document, chosen, other).sorted_by(fix => upheaval(fix, chosen)))
+}
+
+// A static element's number is ignored, so it may take two declarations to outbid its rival.
+fn raise_for(document: Document, chosen: Part, other: Part) -> Fix? {
+  if covers(document, chosen, other) { return none }
+  settled = try verdict.between(document, chosen, other)
+  (winner, loser) = (document.nodes[settled.upper_rival], document.nodes[settled.lower_rival])
+  if loser.style.position != :static { return none }
+  if attempt(document, :set_position(loser.part, :relative), chosen, other) is not none {
+    return none
+  }
+
+  bid = if winner.style.level() is :numbered(z_index) { Int(z_index) } else { 0 }
+  attempt(document, :raise(loser.part, try ZIndex.of(bid + 1)), chosen, other)
 }
 
 spec fn lifts(document: Document, change: Change, chosen: Part, other: Part) -> Bool {

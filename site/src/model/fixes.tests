@@ -6,6 +6,7 @@ const sealed_header = literal("0.body 1.header.opacity 2.menu.absolute.z9999 1.b
 
 test "a sealed menu's fixes never touch its own number" {
   expect to_lift(sealed_header, :menu, :banner).map(fix => fix.change) == [
+    :raise(:header, 2),
     :set_effect(:header, :opacity, false),
     :set_z_index(:banner, -1),
     :set_position(:banner, :static),
@@ -37,6 +38,7 @@ test "a fix says which other overlapping pairs it swaps, and one that upsets oth
 test "removing an effect is no fix while another one still seals the element" {
   twice_sealed = literal("0.body 1.header.opacity.filter 2.menu.absolute.z9 1.banner.relative.z1")
   expect to_lift(twice_sealed, :menu, :banner).map(fix => fix.change) == [
+    :raise(:header, 2),
     :set_z_index(:banner, -1),
     :set_position(:banner, :static),
     :move(:menu, :body, none),
@@ -45,12 +47,71 @@ test "removing an effect is no fix while another one still seals the element" {
   ]
 
   once_sealed = twice_sealed.after(:set_effect(:header, :opacity, false)) else panic("it's there")
-  expect to_lift(once_sealed, :menu, :banner)[0].change == :set_effect(:header, :filter, false)
+  expect to_lift(once_sealed, :menu, :banner)[..2].map(fix => fix.change)
+    == [:raise(:header, 2), :set_effect(:header, :filter, false)]
 }
 
 test "the largest z-index can't be outbid" {
   document = literal("0.body 1.menu.absolute.z1 1.banner.relative.z2147483647")
   expect not to_lift(document, :menu, :banner).any(fix => fix.change is :set_z_index(:menu, _))
+}
+
+// The raise that's offered to put the menu over the banner.
+fn raise_on(page: Str) -> Change? {
+  to_lift(literal("0.body {page}"), :menu, :banner)
+    .map(fix => fix.change)
+    .first_where(change => change is :raise(..))
+}
+
+test "a raise bids one more than the winner, which counts as 0 if it's static or auto" {
+  header = "1.header.opacity.z-5 2.menu.absolute.z9999"
+  expect raise_on("{header} 1.banner.relative.z7") == :raise(:header, 8)
+  expect raise_on("{header} 1.banner.opacity.z50") == :raise(:header, 1)
+  expect raise_on("{header} 1.banner.fixed") == :raise(:header, 1)
+  expect raise_on("{header} 1.main.sticky.z3 2.banner.absolute.z70") == :raise(:header, 4)
+  expect raise_on("1.menu.z-1 1.banner.z50") == :raise(:menu, 1)
+}
+
+test "a raise is left out where position: relative alone would do, if only by a tie" {
+  expect raise_on("1.menu 1.banner") is none
+  expect raise_on("1.banner.relative.z4 1.header.opacity.z4 2.menu") is none
+  expect raise_on("1.header.opacity.z4 2.menu 1.banner.relative.z4") == :raise(:header, 5)
+}
+
+test "only the loser is raised, and only if it's static" {
+  expect raise_on("1.header.relative 2.menu 1.banner.relative.z1") is none
+  expect raise_on("1.header.opacity 2.nav.opacity 3.menu 1.banner.relative.z1")
+    == :raise(:header, 2)
+  expect raise_on("1.header 2.menu 1.banner.relative.z1") == :raise(:menu, 2)
+  expect raise_on("1.menu.relative.z1 1.banner") is none
+}
+
+test "no raise puts an element over what it holds" {
+  expect raise_on("1.menu 2.banner.relative.z1") is none
+  expect raise_on("1.menu.opacity 2.banner") is none
+}
+
+test "a raise goes up to the largest z-index, and isn't offered against it" {
+  expect raise_on("1.menu 1.banner.relative.z2147483646") == :raise(:menu, 2_147_483_647)
+  expect raise_on("1.menu 1.banner.relative.z2147483647") is none
+  expect raise_on("1.banner.relative.z2147483647 1.menu") is none
+}
+
+// The raise as README.md gives it. It doesn't try the raise, and so also checks that one can only
+// fail when the element on top is inside the loser.
+fn expected_raise(document: Document, chosen: Part, other: Part) -> Change? {
+  settled = try verdict.between(document, chosen, other)
+  (winner, loser) = (document.nodes[settled.upper_rival].style, document.nodes[settled.lower_rival])
+  if loser.part == :body or loser.style.position != :static { return none }
+  if document.is_within(settled.upper, settled.lower_rival) { return none }
+
+  positioned = document.after(:set_position(loser.part, :relative)) else panic("it's there")
+  if painted(positioned).last_where(part => part == chosen or part == other) == chosen {
+    return none
+  }
+
+  number = if winner.position == :static { 0 } else { winner.z_index else 0 }
+  :raise(loser.part, try ZIndex.of(Int(number) + 1))
 }
 
 test "nothing lifts the body" { expect to_lift(sealed_header, :body, :menu).is_empty() }
@@ -142,7 +203,7 @@ fn cost(document: Document, change: Change, chosen: Part, other: Part) -> (Bool,
   (is_last_resort, swaps.count(swap => swap.upper != chosen))
 }
 
-// Holds the suggestions up against every change that there is.
+// After the raise, if one is due, it holds the suggestions up against every single change.
 fn expect_the_best_of_each_idea(document: Document, chosen: Part, other: Part) {
   var least = Map<Text, (Bool, Size)>()
   for change in every_change(document) {
@@ -156,7 +217,12 @@ fn expect_the_best_of_each_idea(document: Document, chosen: Part, other: Part) {
     }
   }
 
-  suggested = to_lift(document, chosen, other).map(fix => fix.change)
+  var suggested = to_lift(document, chosen, other).map(fix => fix.change)
+  if expected_raise(document, chosen, other) is some(raise) {
+    expect suggested.first() == raise
+    _ = suggested.remove(0)
+  }
+
   expect suggested.map(idea).sorted() == least.keys().sorted()
   costs = suggested.map(change => cost(document, change, chosen, other))
   expect costs == costs.sorted()
