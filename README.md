@@ -3,7 +3,7 @@
 An essay that you can play with, about CSS stacking contexts. It tilts a mock page into layers, to show why no `z-index` can lift a menu out of its parent's group.
 
 - **Six chapters** each ask you to predict what covers what. Then the page is painted and tilts, and you can switch properties or drag an element to another parent.
-- **The workbench** lets you restyle or move anything. Choose any two elements to see the ancestors whose comparison settled it, and the single changes that would reverse it. A click makes one. It has Undo, a link to share, and a button that checks the paint order against your own browser. It also takes your own CSS.
+- **The workbench** lets you restyle or move anything. Choose any two elements to see the ancestors whose comparison settled it, and the changes that would reverse it. A click makes one. It has Undo, a link to share, and a button that checks the paint order against your own browser. It also takes your own CSS.
 - **Random puzzles** follow, for practice.
 
 Each tab keeps its workbench's page and pair through a reload, though not its Undo. If the browser can't store them, it asks before leaving. To keep them after the tab is closed, copy the link. Predictions, the chapters' switches, the puzzles' score, a text that hasn't been loaded and the note on what was skipped aren't kept.
@@ -76,9 +76,10 @@ These must always hold:
 - Ties follow document order. Of two elements that compete directly, the higher level is on top, and at equal levels the later one is. Siblings that are styled alike never trade places.
 - Any two elements get a verdict. It agrees with the paint order, and names the two elements or ancestors of theirs that settled it, with a reason that's true of them.
 - The two lines of ancestors run together from the body, and part at just the two that the verdict names. Where one element is painted with the other, the lower one's line ends there.
-- A change does what it says, and nothing else. A restyling alters one property of one element, and every other effect keeps its value. A move takes an element's children along, lands just before the sibling that's named or else last, and leaves every other parent and all the styles and the rest of the order alone. A change is refused only if it would change the body, names an element that isn't there or a sibling in another parent, or would put an element inside itself.
+- A change does what it says, and nothing else. A restyling alters one property of one element, and every other effect keeps its value. A raise sets one element's position and `z-index`. A move takes an element's children along, lands just before the sibling that's named or else last, and leaves every other parent and all the styles and the rest of the order alone. A change is refused only if it would change the body, names an element that isn't there or a sibling in another parent, or would put an element inside itself.
 - Every suggested fix can be made, and puts the chosen element after the other in the paint order. That holds because each is tried before it's suggested.
 - No fix is missed. Whenever any single change would reverse a comparison, just one fix of that kind is suggested for that element. The kinds are a position, a `z-index`, adding an effect, removing a particular effect, and a move.
+- A raise is offered just when the rule above calls for one and it works. It's for the element and has the number that the rule gives, and it comes first. The single changes all follow, in their own order. It never takes an effect away, or restyles an element that has a position.
 - A fix's side effects are all the other overlapping pairs that trade places, and no others.
 - Every fix lists just the elements that the rule above says it may move, once each and in document order, and there are words of warning for any list that isn't empty. If it's empty, every element keeps its parent and its anchor, and no position changes but between `static` and `relative`.
 - A typed whole number of any length is read as itself, or as the cap that it's past, and is marked as capped only then. Anything else but `auto` or a blank is refused.
@@ -103,7 +104,8 @@ That a page is one tree, with no element twice, is checked whenever one is read 
 - That the caps are a browser's. Numbers of up to 100,000 digits are compared with what Chromium makes of the same text.
 - That "Check with my browser" says when it disagrees. Extra style rules make Chromium give every order of three elements, and leave each one out.
 - That the picture shows those layers. Its shapes are read back in every chapter and on twelve generated pages, and each box is measured against the model's. No test looks at its pixels.
-- That a fix is the gentlest of its kind, that the gentlest come first, and that a side effect is listed only once.
+- That a fix is the gentlest of its kind, that the gentlest come first after any raise, and that a side effect is listed only once.
+- That a raise only fails to work when the element on top is inside the loser.
 - That the method in the essay's closing steps gives the model's answer, and that an explanation's sentences are true of its page. Both are tried on every pair of generated pages.
 - All else that's drawn or put into words, which includes the lines of ancestors, the fixes with their warnings and colors, the note on a capped number and the groups' cases on the screen, and the controls, Undo, links, reloads and puzzles.
 

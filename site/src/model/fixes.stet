@@ -4,6 +4,7 @@ import ./changes { can_make, precedes }
 import ./document { Change, Document, Node }
 import ./likeness
 import ./paint { covers }
+import ./paint_proofs
 import ./part { Part }
 import ./placement
 import ./style { Effect, Position, ZIndex }
@@ -27,6 +28,26 @@ pub fn to_lift(document: Document, chosen: Part, other: Part) -> List<Fix> {
   // Whatever single change would do that, just one fix of its kind is suggested.
   claim if not covers(document, chosen, other) { misses_none(document, result, chosen, other) }
   claim result.all_distinct(fix => kind_of(fix.change))
+
+  // A raise is offered just when it's due and works, and then comes first. The rest follow as ever.
+  claim every change: Change {
+    if is_due(document, change, chosen, other) and lifts(document, change, chosen, other) {
+      result.first()?.change == change
+    }
+  }
+
+  claim every at, fix in result {
+    if fix.change is :raise(..) { at == 0 and is_due(document, fix.change, chosen, other) }
+  }
+
+  claim result[if result.first()?.change is some(:raise(..)) { 1 } else { 0 }..]
+    == single_changes(document, chosen, other)
+
+  // No raise unpins a box, or undoes a seal that the reader may want.
+  claim every fix in result {
+    if fix.change is :raise(..) { spares_the_rest(document, fix.change) }
+  }
+
   claim never panics except ["deep recursion"]
   claim terminates
 
@@ -36,11 +57,23 @@ pub fn to_lift(document: Document, chosen: Part, other: Part) -> List<Fix> {
 
 // The gentlest fix of each kind for each element, with the gentlest of all first.
 fn single_changes(document: Document, chosen: Part, other: Part) -> List<Fix> {
+  claim every fix in result { fix.change is not :raise(..) }
+
   first_of_each_kind(all_that_work(document, chosen, other).sorted_by(fix => upheaval(fix, chosen)))
 }
 
 // A static element's number is ignored, so it may take two declarations to outbid its rival.
 fn raise_for(document: Document, chosen: Part, other: Part) -> Fix? {
+  claim every change: Change {
+    (result?.change == change)
+      == (is_due(document, change, chosen, other) and lifts(document, change, chosen, other))
+  }
+
+  claim if result is some(fix) {
+    owns_up(document, fix, chosen, other) and warns(document, fix)
+  }
+
+  proof paint_proofs.one_covers(document, chosen, other)
   if covers(document, chosen, other) { return none }
   settled = try verdict.between(document, chosen, other)
   (winner, loser) = (document.nodes[settled.upper_rival], document.nodes[settled.lower_rival])
@@ -59,8 +92,32 @@ spec fn lifts(document: Document, change: Change, chosen: Part, other: Part) -> 
 
 spec fn misses_none(document: Document, fixes: [Fix], chosen: Part, other: Part) -> Bool {
   every change: Change {
-    if lifts(document, change, chosen, other) {
+    if change is not :raise(..) and lifts(document, change, chosen, other) {
       any fix in fixes { kind_of(fix.change) == kind_of(change) }
+    }
+  }
+}
+
+// Whether the change raises the static loser of the comparison to one more than the winner, where
+// a position alone wouldn't do.
+spec fn is_due(document: Document, change: Change, chosen: Part, other: Part) -> Bool {
+  :raise(part, number) = change else return false
+  settled = verdict.between(document, chosen, other) else return false
+  (winner, loser) = (document.nodes[settled.upper_rival].style, document.nodes[settled.lower_rival])
+  document.nodes[settled.lower].part == chosen
+    and part == loser.part
+    and part != :body
+    and loser.style.position == :static
+    and number == 1 + if winner.position == :static { 0 } else { winner.z_index else 0 }
+    and not lifts(document, :set_position(part, :relative), chosen, other)
+}
+
+spec fn spares_the_rest(document: Document, change: Change) -> Bool {
+  document.after(change) is some(changed) and every part: Part {
+    if document.style_of(part) is some(was) {
+      changed.style_of(part) is some(now)
+        and now.effects == was.effects
+        and (now == was or (part == change.part() and was.position == :static and now.is_sealed()))
     }
   }
 }
@@ -104,6 +161,7 @@ spec fn turns_over(before: Document, after: Document, swap: Covering) -> Bool {
 }
 
 fn all_that_work(document: Document, chosen: Part, other: Part) -> List<Fix> {
+  claim every fix in result { fix.change is not :raise(..) }
   claim every fix in result { lifts(document, fix.change, chosen, other) }
   claim every fix in result { owns_up(document, fix, chosen, other) }
   claim every fix in result { warns(document, fix) }
@@ -112,7 +170,9 @@ fn all_that_work(document: Document, chosen: Part, other: Part) -> List<Fix> {
   tries = candidates(document, chosen, other)
   working = tries.filter_map(change => attempt(document, change, chosen, other))
   prove every change: Change {
-    if lifts(document, change, chosen, other) and not covers(document, chosen, other) {
+    if change is not :raise(..)
+        and lifts(document, change, chosen, other)
+        and not covers(document, chosen, other) {
       any fix in working { kind_of(fix.change) == kind_of(change) }
     }
   } by {
@@ -205,6 +265,7 @@ fn swaps(before: Document, after: Document) -> List<Covering> {
 // Only the two elements and their ancestors have any say. The plainer changes come first, and win
 // when fixes are equally gentle.
 fn candidates(document: Document, chosen: Part, other: Part) -> List<Change> {
+  claim every change in result { change is not :raise(..) }
   claim every change: Change {
     if is_candidate(document, change, chosen, other) { result.has(change) }
   }
@@ -254,6 +315,7 @@ fn telling_numbers(document: Document) -> List<ZIndex> {
 }
 
 fn restylings(part: Part, numbers: [ZIndex]) -> List<Change> {
+  claim every change in result { change is not :raise(..) }
   claim every effect: Effect { result.has(:set_effect(part, effect, false)) }
   claim every position: Position { result.has(:set_position(part, position)) }
   claim every number in numbers { result.has(:set_z_index(part, number)) }
@@ -271,6 +333,7 @@ fn restylings(part: Part, numbers: [ZIndex]) -> List<Change> {
 }
 
 fn moves(document: Document, part: Part) -> List<Change> {
+  claim every change in result { change is :move(..) }
   claim every parent: Part {
     every next: Part? {
       if can_make(document, :move(part, parent, next)) { result.has(:move(part, parent, next)) }

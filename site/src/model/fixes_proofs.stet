@@ -1,5 +1,5 @@
-// Why no fix is missed: any change that works has a stand-in among the candidates, which is of the
-// same kind and works too. None of this runs.
+// Why no fix is missed: any single change that works has a stand-in among the candidates, which is
+// of the same kind and works too. None of this runs.
 part of fixes
 
 spec fn stand_in(document: Document, change: Change) -> Change {
@@ -41,11 +41,13 @@ spec fn is_candidate(document: Document, change: Change, chosen: Part, other: Pa
     and match change {
       :set_z_index(_, some(number)) => is_telling(document, number)
       :set_effect(_, effect, true) => effect == :isolation
+      :raise(..) => false
       else => true
     }
 }
 
 proof fn stand_ins_work(document: Document, change: Change, chosen: Part, other: Part) {
+  require change is not :raise(..)
   require lifts(document, change, chosen, other), not covers(document, chosen, other)
 
   spec twin = stand_in(document, change)
