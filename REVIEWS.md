@@ -1,0 +1,43 @@
+# Reviews
+
+## 2027-01-09, of 3757aba
+
+I found two bugs, and none in the paint order, the verdicts or the fixes.
+
+I drove the built site in Chromium, which is the only browser that I tried.
+
+- About 3,300 random loads, drags, keys, fixes, Undos and reloads. After each, the order matched real elements. The 9,700 fixes that were shown all worked on real elements too, and on pages with a reader's names their side effects were exact.
+- About 70 odd or broken pieces of CSS against Chromium's own reading, and texts of 400 KB, which took under 0.3 s. No address in a value was fetched.
+- 150 puzzles against real elements, short and long links, Back and Forward, double clicks, and dragging by touch at six window sizes.
+
+### Bugs
+
+**1. After Back, a reload replaces the page that's on the workbench.**
+
+1. Load `.bar { opacity: .9; .drop { position: absolute; z-index: 9999 } } .promo { position: relative; z-index: 1 }`.
+2. In the same tab, open the link `/?page=0.body+1.menu+1.banner&compare=menu.banner`, and click .menu in the paint order.
+3. Press Back. The workbench shows the reader's own page: body, .bar, .drop, .promo.
+4. Reload.
+
+- Right: the same page. README.md says "Each tab keeps its workbench's page and pair through a reload".
+- Seen: the link's page (body, .menu, .banner), with no warning and with Undo disabled. Forward and then Undo still got the reader's page back. With Chromium's back/forward cache turned off, step 3 already shows the link's page, and nothing gets the reader's back.
+- A milder way in: open that link in a new tab, click "Skip to the workbench", tick opacity, and press Back. The order is still body, .banner, .menu. A reload makes it body, .menu, .banner, though here Undo restores it.
+
+**2. "Check with my browser" confirms a wrong answer for a `will-change` that a browser drops.**
+
+Load `.bar { will-change: transform,; .drop { position: absolute; z-index: 9 } } .promo { position: relative; z-index: 1 }`, which has a stray comma, and click "Check with my browser". `will-change: auto, transform` does the same.
+
+- Right: "Your browser disagrees", as for `transform: banana`. Chromium drops that declaration, and puts .drop over .promo. README.md says that the check drops such a value too.
+- Seen: "Your browser stacked real elements in exactly this order", with .promo on top. The explanation quotes `will-change: transform`, which isn't what was written, and no note says that anything was left out.
+
+### For the owner to decide
+
+Each of these follows a rule or a limit in README.md, but could hurt a reader. The likeliest come first. "That page" is the one in bug 2, with another declaration on .bar.
+
+1. **A reader's page that happens to use only the shop's names gets the shop's spots, and isn't told.** Load `.header { position: sticky; z-index: 1 } .card { position: relative; z-index: 3 } .chat { position: fixed; z-index: 2 }`, and compare .header with .card. It says that "they don't overlap". "Set z-index: 4 on .header" is green, with "No other overlap changes.", though it also lifts .header over .chat. With `.help` for `.chat`, that side effect is listed. Should such a page get plain boxes, or a note?
+2. **A fix that moves a real box can be green.** Load `.modal { position: fixed; z-index: 1 } .bar { position: absolute; left: 50%; transform: translateX(-50%); .drop { position: relative; z-index: 9 } }`, and compare .drop with .modal. The first fix is "Remove transform from .bar", as harmless, though that transform is what centers .bar. Likewise "Set position: relative on .bar" is green for `.bar { top: 200px; z-index: 7; opacity: .9 } .promo { position: relative; z-index: 1 }`. Should these warn?
+3. **A reload or a link keeps the answer, and drops its warning.** On that page, `display: flex` gets "On a real page, display may change the answer." After a reload it's gone, and so is the declaration. Someone who's sent the link never sees it. A reload also drops a text that hasn't been loaded, without asking.
+4. **An inline tag is taken for a block.** Load `a { transform: scale(1); .drop { position: absolute; z-index: 9 } } .promo { position: relative; z-index: 1 }`. The workbench blames the transform, and the check agrees. In Chromium a transform does nothing to an `a`, a `span` or a `label`, and .drop is on top. Should such a tag get a warning?
+5. **Some skipped properties change the answer with no warning.** On that page, `-webkit-transform-style: preserve-3d`, `-webkit-box-reflect: below` and `will-change: offset-path` each seal .bar in Chromium. `all: unset` after an opacity unseals it. The note only lists them as skipped.
+6. **A value that's taken on trust can give a wrong answer.** On that page, `filter: alpha(opacity=50)`, `perspective: 1000` and `rotate: 0` seal here and not in Chromium, and only the check says so. `mask-image: none, none` is valid and doesn't seal in Chromium either, but there the check agrees with the workbench.
+7. **The fix that the essay teaches can be missing.** Load `.header { position: relative; z-index: 1; .menu { position: absolute; z-index: 9 } } .card { position: relative; z-index: 2 } .banner { position: relative; z-index: 2 }`, and compare .menu with .card. Setting and removing a `z-index` are one kind of fix, so "Remove z-index from .header" is offered, and a higher number for .header isn't. Should both be?
