@@ -71,25 +71,42 @@ These must always hold:
 
 ### Proved of the model, for every page
 
-- The paint order lists every element exactly once.
+An element's *level* is what it competes with: its `z-index`, or 0 if it's positioned or sealed and has no number that counts. An ordinary box is below 0, and above the negative numbers.
+
+**The paint order**
+
+- It lists every element exactly once, and the picture is given its layers in that order.
 - Nothing from outside a sealed group lands between its members. Against an outsider, a member does exactly as well as its group, whatever its number.
-- Ties follow document order. Of two elements that compete directly, the higher level is on top, and at equal levels the later one is. Siblings that are styled alike never trade places.
-- Any two elements get a verdict. It agrees with the paint order, and names the two elements or ancestors of theirs that settled it, with a reason that's true of them.
-- The two lines of ancestors run together from the body, and part at just the two that the verdict names. Where one element is painted with the other, the lower one's line ends there.
-- A change does what it says, and nothing else. A restyling alters one property of one element, and every other effect keeps its value. A raise sets one element's position and `z-index`. A move takes an element's children along, lands just before the sibling that's named or else last, and leaves every other parent and all the styles and the rest of the order alone. A change is refused only if it would change the body, names an element that isn't there or a sibling in another parent, or would put an element inside itself.
-- Every suggested fix can be made, and puts the chosen element after the other in the paint order. That holds because each is tried before it's suggested.
-- No fix is missed. Whenever any single change would reverse a comparison, just one fix of that kind is suggested for that element. The kinds are a position, a `z-index`, adding an effect, removing a particular effect, and a move.
-- A raise is offered just when the rule above calls for one and it works. It's for the element and has the number that the rule gives, and it comes first. The single changes all follow, in their own order. It never takes an effect away, or restyles an element that has a position.
-- A fix's side effects are all the other overlapping pairs that trade places, and no others.
-- Every fix lists just the elements that the rule above says it may move, once each and in document order, and there are words of warning for any list that isn't empty. If it's empty, every element keeps its parent and its anchor, and no position changes but between `static` and `relative`.
+- Of two elements that compete directly, the one with the higher level is on top, and a tie goes to the later one in the HTML. So siblings that are styled alike never trade places.
+
+**Comparing two elements**
+
+- Any two get a verdict, which agrees with the paint order. It names the two elements, or ancestors of theirs, that settled it, and gives a reason that's true of them.
+- The two lines of ancestors run together from the body, and part at just those two. If the upper element is painted as part of the lower one, the lower one's line simply ends.
+- After a load, the compared pair is the old one if both are still there, and otherwise the last two elements. It always gets a verdict.
+
+**Changes**
+
+- A restyling alters one property of one element, and a raise sets one element's position and `z-index`. Nothing else changes.
+- A move takes an element's children along, and lands just before the sibling that's named, or else last. Every style, every other parent and the rest of the HTML's order stay as they were.
+- A change is refused only if it would change the body, put an element inside itself, or name an element that isn't there or a sibling in another parent.
 - A typed whole number of any length is read as itself, or as the cap that it's past, and is marked as capped only then. Anything else but `auto` or a blank is refused.
-- On a page with a name that isn't the shop's, any two boxes overlap.
-- After a load, the pair is the old one if both are there, and otherwise the last two elements. It always gets a verdict.
-- The layers that the picture is drawn from are in paint order.
+
+**Fixes**
+
+- Every suggested fix can be made, and puts the chosen element on top of the other. That holds because each is tried in the model before it's suggested.
+- No kind of fix is missed. If a single change to an element would reverse the comparison, exactly one change of that kind is suggested for that element. The kinds are changing its position, setting or removing its `z-index`, adding an effect, removing a particular effect, and moving it. So a higher number may work and not be listed, where removing the number is.
+- A raise is offered just when the rule above calls for one and it works. It has the rule's element and number, and comes first, with all the single changes after it. It never takes an effect away, or restyles an element that has a position.
+- A fix's side effects are exactly the other pairs that trade places and whose boxes overlap in the model. On a page with a name that isn't the shop's, that's every pair that trades places. If all the names are the shop's, only pairs that overlap in the shop count, even if the reader wrote the page.
+- A fix warns of exactly the elements that the rule above says it may move, once each and in document order. With no warning, every element keeps its parent and its anchor, and no position changes but between `static` and `relative`. A real box may still move, as when it loses a `translate`.
 
 Working out the order, a verdict, a change or the fixes always ends, without a panic. The proofs suppose that the stack and memory don't run out, and a page has at most 24 elements and the body.
 
-**Where the proofs stop.** They take as given what seals an element, what level a style has, which effects a `will-change` names, whose names are the shop's and where each box lies. They begin at a page, a change or a typed number's text, so reading CSS or a link is only tested, and turning a drop, or a number that's been read, into a change is too. They end at the values that a view is handed, and say nothing of what it draws. The rule for a warning is taken as given too, and no test measures what really moves in a browser.
+**Where the proofs stop.** They're about the model, and not about a browser.
+
+- They take as given what seals an element, what level a style has, which effects a `will-change` names, which names are the shop's and where its boxes lie. They take the rule for a warning as given too, and no test measures what really moves in a browser.
+- What comes in is only tested. That's reading CSS or a link, and turning a drop, or a typed number once it's been read, into a change.
+- What's shown is only tested. That's the picture, the colors and every sentence, including a fix's own wording.
 
 ### Checked as it runs
 
@@ -98,7 +115,7 @@ That a page is one tree, with no element twice, is checked whenever one is read 
 ### Only tested
 
 - That the model is CSS, which includes what seals and what level a style has. Generated pages, whose elements have up to three effects, are compared with a separate version of the CSS specification's steps. Sixty of them, and each seal by itself, are compared with real elements in Chromium.
-- That a reader's CSS is read as a browser reads it. A script gives Chromium and the workbench the same 150 generated texts, and about 70 values one at a time, and compares their orders. What's refused and what's skipped are tested by examples.
+- That a reader's CSS is read as a browser reads it. A script gives Chromium and the workbench the same 150 generated texts, and about 70 values one at a time, and compares their orders. It makes every element a block, so an inline tag such as `a` may stack differently on a real page. What's refused and what's skipped are tested by examples.
 - That the box's text and the link load back as the same page, on generated pages with awkward names and values. A script checks that no address in a value is requested.
 - That 24 elements stay readable and quick. Every label of the deepest page is measured and clicked in a window 1366 wide. On a phone, the picture's labels for very long names are small, and the paint order is easier to read. A script times a change on sixteen shapes of page, and allows a second for a busy machine. The slowest took about 90 ms.
 - That the caps are a browser's. Numbers of up to 100,000 digits are compared with what Chromium makes of the same text.
