@@ -41,3 +41,37 @@ Each of these follows a rule or a limit in README.md, but could hurt a reader. T
 5. **Some skipped properties change the answer with no warning.** On that page, `-webkit-transform-style: preserve-3d`, `-webkit-box-reflect: below` and `will-change: offset-path` each seal .bar in Chromium. `all: unset` after an opacity unseals it. The note only lists them as skipped.
 6. **A value that's taken on trust can give a wrong answer.** On that page, `filter: alpha(opacity=50)`, `perspective: 1000` and `rotate: 0` seal here and not in Chromium, and only the check says so. `mask-image: none, none` is valid and doesn't seal in Chromium either, but there the check agrees with the workbench.
 7. **The fix that the essay teaches can be missing.** Load `.header { position: relative; z-index: 1; .menu { position: absolute; z-index: 9 } } .card { position: relative; z-index: 2 } .banner { position: relative; z-index: 2 }`, and compare .menu with .card. Setting and removing a `z-index` are one kind of fix, so "Remove z-index from .header" is offered, and a higher number for .header isn't. Should both be?
+
+## 2027-01-09, of c8d2da5
+
+A second review of the same code, which looks where the first didn't. I found one new bug, in the text box. The two above haven't been fixed.
+
+I drove the built site in Chromium alone. Apart from what's listed below, these showed nothing wrong:
+
+- The text box and the `z-index` field with real keys, pastes and Ctrl+Z, and about 75 more odd declarations against Chromium's own reading.
+- All 52 settings of the chapters' switches, against real elements and against the shape that's on top in the flat picture.
+- The warning for removing an effect, against whether a real absolute or fixed box moves. All 48 cases agreed.
+- 900 random steps with closed branches and names that look alike, such as `main`, `.main` and `#main`. After each, the tree, the fields, the headline and the picture agreed with the page that was kept. Also 234 drags among rows whose names wrap.
+- "Check with my browser" at six pixel densities and while pinched, blocked storage, a site without HTTPS, coming Back from another page, links of up to 2 MB, and windows from 320 wide.
+
+### Bugs
+
+**1. Ctrl+Z after a fix puts the shop's CSS into the reader's own, and "Bring back what I wrote" then loses their text.**
+
+1. Click "Use my own page", select all that's in the box, and paste `.bar { opacity: .9; display: flex; .drop { position: absolute; z-index: 9999 } } .promo { position: relative; z-index: 1 }`. Click "Load".
+2. Click the first fix, "Set position: relative and z-index: 2 on .bar".
+3. Press Ctrl+Z, as if to take the fix back. There's no need to click in the box.
+4. Click "Undo", and then "Bring back what I wrote".
+
+- Right: step 3 takes something back, or does nothing, and step 4 restores the text of step 1. README.md says that the box "holds the workbench's page", and that the button "restores the last text that the reader wrote".
+- Seen: at step 3 the fix stays, and the box holds the fixed page with the shop's whole CSS joined to its end, as in `}.header {`. Nothing says so, and "Load" accepts it as a page of 13 elements.
+- Step 4 brings back that mixture in place of the reader's text, so their `display: flex` is gone, and the button goes too. Only the browser's own redo, Ctrl+Shift+Z, still finds their text, and right after step 3 it too is joined to the fixed page.
+
+### For the owner to decide
+
+"That page" is `.bar { …; .drop { position: absolute; z-index: 9 } } .promo { position: relative; z-index: 1 }`, with the declaration on .bar.
+
+1. **A draft can be lost after "Bring back what I wrote".** Load a page, click a fix, and type a new draft in the box. Click "Bring back what I wrote", which swaps in the older text, and tick an effect. The button now gives only the older text, and the draft is gone, though it's the last that the reader wrote. Should a text that was only brought back displace it?
+2. **`-webkit-mask` gets no warning, though `mask` and `-webkit-mask-image` do.** On that page, `-webkit-mask: linear-gradient(#000, #000)` puts .promo on top in Chromium. The workbench says ".drop covers .promo.", the check agrees, and the note only lists it as skipped. `view-transition-name: bar`, which README.md names, does the same. Should these join the list?
+3. **`if()`, `env()` and `attr()` are taken on trust, though `var()` is refused.** On that page, `transform: if(media(width > 99999px): scale(1); else: none)` comes to `none` in Chromium, and .drop is on top. The workbench says ".promo covers .drop.", with no note, and the check agrees. Should they be refused too?
+4. **The keys may not move the element that's selected.** The hint says "select one, and press Alt, Shift and an arrow key". On the shop, click .chat in the tree, and then .tooltip in the paint order. Its row is highlighted and its styles show, but Alt+Shift+↑ does nothing. Tab back to the tree, and the same keys move .chat, which has the focus ring. Should they follow the selection?
