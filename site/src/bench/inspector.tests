@@ -202,3 +202,16 @@ test "each ticked effect shows its value" {
   tab.click("backdrop-filter")
   expect tab.texts(values) == ["0.99", "0deg"]
 }
+
+test "Ctrl+Z after Undo doesn't join a deleted number to the one that came back" {
+  tab = open_tab("/")
+
+  // The box moves the test to Chromium, where Ctrl+Z is the browser's own.
+  tab.click("Use my own page")
+  tab.click(row("chat"))
+  tab.press_in("z-index", "ctrl+a")
+  tab.press("backspace")
+  tab.click("Undo")
+  tab.press("ctrl+z")
+  expect tab.value("z-index") == "50" and tab.is_disabled("Undo")
+}

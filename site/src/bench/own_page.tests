@@ -192,3 +192,33 @@ test "the box follows the workbench, and what the reader wrote can be brought ba
   tab.click("Bring back what I wrote")
   expect tab.value(text_box) == ".unfinished \{"
 }
+
+const bar_page = `.bar { opacity: .9; display: flex; .drop { position: absolute; z-index: 9999 } } .promo { position: relative; z-index: 1 }`
+
+const bring_back = "Bring back what I wrote"
+
+fn paste_over(tab: BrowserTab, text: Str) {
+  tab.press_in(text_box, "ctrl+a")
+  tab.paste(text_box, text)
+}
+
+test "Ctrl+Z after a fix leaves the box and the reader's text alone, and still takes back typing" {
+  tab = open_tab("/")
+  tab.click("Use my own page")
+  paste_over(tab, bar_page)
+  tab.click("Load")
+  tab.click(css(".suggestions li:first-child button"))
+  fixed = tab.value(text_box)
+  tab.press("ctrl+z")
+  expect tab.value(text_box) == fixed and fixed.contains("z-index: 2;")
+
+  tab.click("Undo")
+  tab.click(bring_back)
+  expect tab.value(text_box) == bar_page
+
+  tab.press_in(text_box, "ctrl+end")
+  tab.press("x")
+  expect tab.value(text_box) == "{bar_page}x"
+  tab.press("ctrl+z")
+  expect tab.value(text_box) == bar_page
+}
