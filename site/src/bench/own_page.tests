@@ -1,6 +1,6 @@
 import test_tabs { BrowserTab, css, open_tab }
 import ./steps {
-  compared, headline, layers, load, paint_order, row, said_of, shop_layers, text_box, write,
+  bring_back, compared, headline, layers, load, paint_order, paste_over, row, said_of, shop_layers, text_box, write,
 }
 
 with test_tabs
@@ -195,17 +195,10 @@ test "the box follows the workbench, and what the reader wrote can be brought ba
 
 const bar_page = `.bar { opacity: .9; display: flex; .drop { position: absolute; z-index: 9999 } } .promo { position: relative; z-index: 1 }`
 
-const bring_back = "Bring back what I wrote"
-
-fn paste_over(tab: BrowserTab, text: Str) {
-  tab.press_in(text_box, "ctrl+a")
-  tab.paste(text_box, text)
-}
-
 test "Ctrl+Z after a fix leaves the box and the reader's text alone, and still takes back typing" {
   tab = open_tab("/")
   tab.click("Use my own page")
-  paste_over(tab, bar_page)
+  paste_over(tab, text_box, bar_page)
   tab.click("Load")
   tab.click(css(".suggestions li:first-child button"))
   fixed = tab.value(text_box)

@@ -19,6 +19,13 @@ pub fn headline(tab: BrowserTab) -> Text { tab.texts(css("#workbench p.headline"
 pub const shop_layers = "body main header nav menu glow card tooltip banner sticker chat"
 
 pub const text_box = "The page as CSS"
+pub const bring_back = "Bring back what I wrote"
+
+// It's one edit, as Ctrl+Z counts them.
+pub fn paste_over(tab: BrowserTab, field: Str, text: Str) {
+  tab.press_in(field, "ctrl+a")
+  tab.paste(field, text)
+}
 
 // Puts a text in the box, in place of what it holds. It's opened first if it has to be.
 pub fn write(tab: BrowserTab, text: Str) {
