@@ -60,12 +60,14 @@ The rule has a limit: the model has no offsets, and its transforms shift nothing
 - **The boxes** keep their pictures and spots if all the names are the shop's. Otherwise they're plain, and all overlap each other.
 - **Only what counts is kept.** An effect that doesn't seal is dropped, and so is a skipped name in `will-change`. An opacity is read in 32 bits, as in a browser, so 0.99999999 is 1. An effect that's unticked and ticked again gets the usual value.
 - **The box follows the workbench.** It's rewritten when the page changes, or when it's opened again. "Bring back what I wrote" then restores the last text that the reader wrote. The note stays with its page through changes and Undo.
+- **Ctrl+Z** takes back typing, as far as the last time that the workbench wrote in the box. So it does in the `z-index` field. It never takes back a fix, which is Undo's job.
 - **More than six side effects** are folded.
 - **A link** whose query would be over 2,000 characters has it after a `#`, where no server can refuse it. A link with a value that the box wouldn't load is damaged.
 
 These must always hold:
 
 - The box's text, and the link, load back as the very page that's on the workbench.
+- "Bring back what I wrote" gives only a text that the reader wrote, and the box never joins two texts by itself.
 - A loaded page stacks as a browser stacks that CSS without what was skipped, and every rule about the paint order and the fixes holds for it.
 - Nothing that's pasted or linked is ever run or fetched.
 
@@ -117,6 +119,7 @@ That a page is one tree, with no element twice, is checked whenever one is read 
 - That the model is CSS, which includes what seals and what level a style has. Generated pages, whose elements have up to three effects, are compared with a separate version of the CSS specification's steps. Sixty of them, and each seal by itself, are compared with real elements in Chromium.
 - That a reader's CSS is read as a browser reads it. A script gives Chromium and the workbench the same 150 generated texts, and about 70 values one at a time, and compares their orders. It makes every element a block, so an inline tag such as `a` may stack differently on a real page. What's refused and what's skipped are tested by examples.
 - That the box's text and the link load back as the same page, on generated pages with awkward names and values. A script checks that no address in a value is requested.
+- That Ctrl+Z never garbles the box or the `z-index` field. It's pressed in Chromium, among random edits, loads, fixes and Undos.
 - That 24 elements stay readable and quick. Every label of the deepest page is measured and clicked in a window 1366 wide. On a phone, the picture's labels for very long names are small, and the paint order is easier to read. A script times a change on sixteen shapes of page, and allows a second for a busy machine. The slowest took about 90 ms.
 - That the caps are a browser's. Numbers of up to 100,000 digits are compared with what Chromium makes of the same text.
 - That "Check with my browser" says when it disagrees. Extra style rules make Chromium give every order of three elements, and leave each one out.

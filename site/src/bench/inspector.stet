@@ -44,6 +44,18 @@ pub view Inspector(part: Part, style: Style) {
 view ZIndexField(part: Part, style: Style) {
   live entry = typed.read(state.typed_text else "")
   live is_invalid = @entry is none
+  live shown = state.typed_text else (if style.z_index is some(z_index) { "{z_index}" } else { "" })
+  var rewrites = 0
+  var has_focus = false
+
+  // Each text that wasn't typed gets a new field, or Ctrl+Z would take an old edit back in it.
+  task count_rewrites {
+    loop {
+      seen = copy @shown
+      await until @shown != seen
+      if state.typed_text is none { @rewrites += 1 }
+    }
+  }
 
   fn enter(text: Str) {
     state.type(text, typed.read(text).map(valid => Change.set_z_index(part, valid.z_index())))
@@ -52,12 +64,18 @@ view ZIndexField(part: Part, style: Style) {
   <label>
     "z-index"
     <input
+      key={@rewrites}
+      autofocus={@has_focus}
       placeholder="auto"
       autocomplete="off"
       aria-invalid={@is_invalid}
-      value={state.typed_text else (if style.z_index is some(z_index) { "{z_index}" } else { "" })}
+      value={@shown}
       on.input={enter(value)}
-      on.blur={state.finish_typing()}
+      on.focus={@has_focus = true}
+      on.blur={
+        @has_focus = false
+        state.finish_typing()
+      }
     />
   </label>
   if style.ignores_z_index() { <small>"It’s ignored while the position is static."</small> }

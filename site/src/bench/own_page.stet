@@ -1,4 +1,5 @@
 // The workbench's page as CSS, which a reader can copy, edit or replace.
+import browser
 import extra/code_view
 import ./state
 import ../css/sheet
@@ -11,6 +12,7 @@ live listed = listing.of(state.document, state.document.parts())
 pub view OwnPage(is_open: Bool) {
   var text = @listed
   var refusal: Refusal? = none
+  var rewrites = 0
 
   // What was last put in the box for the reader, and the listing of what they last loaded from it.
   var given = @listed
@@ -24,15 +26,19 @@ pub view OwnPage(is_open: Bool) {
 
     if is_open and @loaded == @listed { return }
     if @text != @given { @set_aside = @text }
-    @text = @listed
+    rewrite(@listed)
     @given = @listed
-    @loaded = none
-    @refusal = none
   }
 
   fn bring_back() {
-    newer = replace(edit @text, @set_aside.take() else return)
-    if newer != @given { @set_aside = newer }
+    older = @set_aside.take() else return
+    if @text != @given { @set_aside = @text }
+    rewrite(older)
+  }
+
+  fn rewrite(next: Str) {
+    @text = next
+    @rewrites += 1
     @loaded = none
     @refusal = none
   }
@@ -54,12 +60,7 @@ pub view OwnPage(is_open: Bool) {
       <p class="muted">
         "Write a rule for each element, nested and ordered as your HTML is, and name each by one class, id or tag. Tab indents, so press Escape first to leave the box."
       </p>
-      <code_view.CodeField
-        aria-label="The page as CSS"
-        aria-invalid={@refusal is not none}
-        language="css"
-        value={edit @text}
-      />
+      <TextBox text={edit @text} rewrites={@rewrites} is_invalid={@refusal is not none}/>
       <div class="row">
         <button class="primary small">"Load"</button>
         if @set_aside is not none {
@@ -80,4 +81,25 @@ pub view OwnPage(is_open: Bool) {
     for remark in state.note.remarks { <p>{remark}</p> }
     if state.note.warning is some(warning) { <p class="caution">{warning}</p> }
   </div>
+}
+
+// A browser's Ctrl+Z would take an old edit back in whatever text the field has now, and so join
+// the two. Each rewrite gets a new field, which has no old edits, scrolled as the last one was.
+view TextBox(edit text: Text, rewrites: Int, is_invalid: Bool) {
+  var scroll = (0.0, 0.0)
+
+  fn keep_scroll(field: Element) {
+    frame = field.closest(".code-field") else panic("a code field scrolls in its frame")
+    frame.scroll_to(@scroll.0, @scroll.1)
+    frame.on_scroll(_ => @scroll = (frame.scroll_left, frame.scroll_top))
+  }
+
+  <code_view.CodeField
+    key={rewrites}
+    aria-label="The page as CSS"
+    aria-invalid={is_invalid}
+    language="css"
+    value={edit @text}
+    on.mount={keep_scroll(element)}
+  />
 }

@@ -1,6 +1,7 @@
-import test_tabs { BrowserTab, css, open_tab }
+import test_tabs { BrowserTab, css, open_tab, wait }
 import ./steps {
-  bring_back, compared, headline, layers, load, paint_order, paste_over, row, said_of, shop_layers, text_box, write,
+  bring_back, compared, headline, layers, load, paint_order, paste_over, row, said_of, shop_layers,
+  text_box, write,
 }
 
 with test_tabs
@@ -214,4 +215,19 @@ test "Ctrl+Z after a fix leaves the box and the reader's text alone, and still t
   expect tab.value(text_box) == "{bar_page}x"
   tab.press("ctrl+z")
   expect tab.value(text_box) == bar_page
+}
+
+test "the box stays scrolled to the same lines as it follows the workbench" {
+  tab = open_tab("/")
+  tab.click("Use my own page")
+  tab.press_in(text_box, "ctrl+end")
+  tab.press("enter")
+  wait(1s)
+  before = scrolled_by(tab)
+  tab.click("opacity")
+  expect tab.value(text_box).contains("opacity") and before > 300.0 and scrolled_by(tab) == before
+}
+
+fn scrolled_by(tab: BrowserTab) -> F64 {
+  tab.bounding_box(css(".own-page")).y - tab.bounding_box(text_box).y
 }
