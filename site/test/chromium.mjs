@@ -48,7 +48,8 @@ async function find(selector) {
 }
 
 // `steps` is given `inTab(query, script, ...values)`, which opens a new tab at that query and
-// returns what `script(find, ...values)` does there.
+// returns what `script(find, ...values)` does there. It's also given `openTab(query)`, for a tab
+// that lasts through several scripts and pages.
 export async function withChromium(steps) {
   const server = createServer(serveSite).listen(0, "127.0.0.1");
   await once(server, "listening");
@@ -62,22 +63,35 @@ export async function withChromium(steps) {
   const exited = once(browser, "exit");
   const send = connect(browser);
 
-  async function inTab(query, script, ...values) {
+  async function openTab(query) {
     const { targetId } = await send("Target.createTarget", { url: "about:blank" });
     const { sessionId } = await send("Target.attachToTarget", { targetId, flatten: true });
-    await send("Page.navigate", { url: `http://127.0.0.1:${server.address().port}/${query}` }, sessionId);
-    const { result, exceptionDetails } = await send("Runtime.evaluate", {
-      expression: `(${script})(${find}, ...${JSON.stringify(values)})`,
-      awaitPromise: true,
-      returnByValue: true,
-    }, sessionId);
-    await send("Target.closeTarget", { targetId });
-    if (exceptionDetails) throw Error(result.description);
-    return result.value;
+    const tab = {
+      send: (method, params) => send(method, params, sessionId),
+      visit: (query) => tab.send("Page.navigate", { url: `http://127.0.0.1:${server.address().port}/${query}` }),
+      close: () => send("Target.closeTarget", { targetId }),
+      async run(script, ...values) {
+        const { result, exceptionDetails } = await tab.send("Runtime.evaluate", {
+          expression: `(${script})(${find}, ...${JSON.stringify(values)})`,
+          awaitPromise: true,
+          returnByValue: true,
+        });
+        if (exceptionDetails) throw Error(result.description);
+        return result.value;
+      },
+    };
+
+    await tab.visit(query);
+    return tab;
+  }
+
+  async function inTab(query, script, ...values) {
+    const tab = await openTab(query);
+    return tab.run(script, ...values).finally(tab.close);
   }
 
   try {
-    await Promise.race([steps(inTab), exited.then(() => Promise.reject(Error("Chromium stopped")))]);
+    await Promise.race([steps(inTab, openTab), exited.then(() => Promise.reject(Error("Chromium stopped")))]);
   } finally {
     server.close();
     send("Browser.close");

@@ -152,3 +152,19 @@ test "a link that's too long for a server goes after the #, and opens like any o
   friend.reload()
   expect layers(friend) == "body header menu"
 }
+
+test "after Back to a link's address, a reload keeps the reader's changes, and the link still opens" {
+  address = "/?page=0.body+1.menu+1.banner&compare=menu.banner"
+  tab = open_tab(address)
+  tab.click("Skip to the workbench")
+  tab.click("opacity")
+  tab.back()
+  expect layers(tab) == "body banner menu"
+  tab.reload()
+  expect layers(tab) == "body banner menu"
+
+  tab.visit(address)
+  expect layers(tab) == "body menu banner"
+  tab.click("Undo")
+  expect layers(tab) == "body banner menu" and tab.is_checked("opacity")
+}

@@ -1,0 +1,84 @@
+#!/usr/bin/env node
+// A reload keeps the workbench after Back and Forward. Chromium brings a page back as it was left,
+// which a page test's browser never does.
+import assert from "node:assert/strict";
+import { withChromium } from "./chromium.mjs";
+
+const link = "?page=0.body+1.menu+1.banner&compare=menu.banner";
+const barPage = ".bar { opacity: .9; display: flex; .drop { position: absolute; z-index: 9999 } } .promo { position: relative; z-index: 1 }";
+
+// These three run in the page.
+async function load(find, text) {
+  (await find(".tools [aria-expanded]")).click();
+  const box = await find(".own-page textarea");
+  box.value = text;
+  box.dispatchEvent(new Event("input", { bubbles: true }));
+  box.form.requestSubmit();
+}
+
+async function click(find, selector) {
+  (await find(selector)).click();
+}
+
+// It first lets the page finish what it's doing.
+async function onTheBench(find) {
+  await find(".paint-order");
+  for (let frame = 0; frame < 3; frame++) await new Promise(requestAnimationFrame);
+  const read = (selector, property) => [...document.querySelectorAll(selector)].map((each) => each[property]).join(" ");
+  return {
+    order: read(".paint-order button", "textContent"),
+    styles: read("#workbench .element", "textContent"),
+    pair: read(".pair select", "value"),
+  };
+}
+
+// A script fails if it's sent while the page is being swapped, so this tries again.
+async function waitUntil(tab, script, ...values) {
+  for (let tries = 0; tries < 1500; tries++) {
+    if (await tab.run(script, ...values).catch(() => false)) return;
+    await new Promise((resolve) => setTimeout(resolve, 20));
+  }
+
+  throw Error(`${script} never came true`);
+}
+
+async function travel(tab, distance) {
+  const { currentIndex, entries } = await tab.send("Page.getNavigationHistory");
+  const entry = entries[currentIndex + distance];
+  if (!entry || entry.url === "about:blank") return;
+  const left = await tab.run(() => navigation.currentEntry.key);
+  await tab.send("Page.navigateToHistoryEntry", { entryId: entry.id });
+  await waitUntil(tab, (_, key) => navigation.currentEntry.key !== key, left);
+}
+
+async function reload(tab) {
+  const loadedAt = await tab.run(() => performance.timeOrigin);
+  await tab.send("Page.reload");
+  await waitUntil(tab, (_, time) => performance.timeOrigin !== time, loadedAt);
+}
+
+const steps = {
+  "load": (tab) => tab.run(load, barPage),
+  "link": (tab) => tab.visit(link),
+  "pick": (tab) => tab.run(click, ".paint-order li:nth-child(2) button"),
+  "back": (tab) => travel(tab, -1),
+};
+
+await withChromium(async (_, openTab) => {
+  // Takes the steps in a new tab, and gives the paint order that they lead to.
+  async function checkReloadAfter(names) {
+    const tab = await openTab("");
+    let before = await tab.run(onTheBench);
+    for (const name of names) {
+      await steps[name](tab);
+      before = await tab.run(onTheBench);
+    }
+
+    await reload(tab);
+    assert.deepEqual(await tab.run(onTheBench), before, `a reload changes the workbench after ${names.join(", ")}`);
+    await tab.close();
+    return before.order;
+  }
+
+  assert.equal(await checkReloadAfter(["load", "link", "pick", "back"]), "body .bar .drop .promo");
+});
