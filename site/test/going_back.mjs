@@ -1,15 +1,15 @@
 #!/usr/bin/env node
-// A reload keeps the workbench after Back and Forward. Chromium brings a page back as it was left,
-// which a page test's browser never does.
+// A reload keeps the workbench, wherever the tab has been. Here Back brings a page back as it was
+// left, which it never does in a page test.
 import assert from "node:assert/strict";
 import { withChromium } from "./chromium.mjs";
 
 const link = "?page=0.body+1.menu+1.banner&compare=menu.banner";
 const barPage = ".bar { opacity: .9; display: flex; .drop { position: absolute; z-index: 9999 } } .promo { position: relative; z-index: 1 }";
 
-// These three run in the page.
+// These four run in the page.
 async function load(find, text) {
-  (await find(".tools [aria-expanded]")).click();
+  document.querySelector(".tools [aria-expanded=false]")?.click();
   const box = await find(".own-page textarea");
   box.value = text;
   box.dispatchEvent(new Event("input", { bubbles: true }));
@@ -18,6 +18,10 @@ async function load(find, text) {
 
 async function click(find, selector) {
   (await find(selector)).click();
+}
+
+function setFragment(_, fragment) {
+  location.hash = fragment;
 }
 
 // It first lets the page finish what it's doing.
@@ -60,9 +64,27 @@ async function reload(tab) {
 const steps = {
   "load": (tab) => tab.run(load, barPage),
   "link": (tab) => tab.visit(link),
+  "link after #": (tab) => tab.run(setFragment, "?page=0.body+1.card+1.chat&compare=card.chat"),
+  "damaged link": (tab) => tab.visit("?page=0.body+2.menu"),
+  "damaged link after #": (tab) => tab.run(setFragment, "?page=0.body+2.menu"),
+  "skip": (tab) => tab.run(click, "a[href$='#workbench']"),
   "pick": (tab) => tab.run(click, ".paint-order li:nth-child(2) button"),
+  "tick": (tab) => tab.run(click, ".effects input"),
+  "undo": (tab) => tab.run(click, ".tools button"),
   "back": (tab) => travel(tab, -1),
+  "forward": (tab) => travel(tab, 1),
+  "reload": reload,
 };
+
+let seed = 1;
+const oneOf = (choices) => choices[(seed = seed * 48271 % 2147483647) % choices.length];
+
+// A walk is likeliest to go wrong if it has a link in it, and ends with a move.
+const randomWalk = () => [
+  ...oneOf([["link"], ["link", "skip"], ["link after #"]]),
+  ...Array.from({ length: 3 }, () => oneOf([...Object.keys(steps), "tick", "tick", "back"])),
+  oneOf(["back", "back", "forward", "skip", "damaged link after #"]),
+];
 
 await withChromium(async (_, openTab) => {
   // Takes the steps in a new tab, and gives the paint order that they lead to.
@@ -81,4 +103,5 @@ await withChromium(async (_, openTab) => {
   }
 
   assert.equal(await checkReloadAfter(["load", "link", "pick", "back"]), "body .bar .drop .promo");
+  for (let left = 30; left > 0; left--) await checkReloadAfter(randomWalk());
 });
