@@ -6,7 +6,7 @@ An essay that you can play with, about CSS stacking contexts. It tilts a mock pa
 - **The workbench** lets you restyle or move anything. Choose any two elements to see the ancestors whose comparison settled it, and the changes that would reverse it. A click makes one. It has Undo, a link to share, and a button that checks the paint order against your own browser. It also takes your own CSS.
 - **Random puzzles** follow, for practice.
 
-Each tab keeps its workbench's page and pair through a reload, though not its Undo. If the browser can't store them, it asks before leaving. To keep them after the tab is closed, copy the link. Predictions, the chapters' switches, the puzzles' score, a text that hasn't been loaded and the note on what was skipped aren't kept.
+A reload shows the page and pair that were on the tab's workbench just before it, even after Back or Forward, though not its Undo. A link leaves the address once the workbench no longer matches it. If the browser can't store them, it asks before leaving. To keep them after the tab is closed, copy the link. Predictions, the chapters' switches, the puzzles' score, a text that hasn't been loaded and the note on what was skipped aren't kept.
 
 It's written in Stet, whose pages are experimental, and it has only been tried in Chromium. These need Node 22.15 or later, and the tests need Chromium.
 
@@ -18,6 +18,7 @@ It's written in Stet, whose pages are experimental, and it has only been tried i
 ## Questions for the owner
 
 - Should a static loser be raised to a tie with a winner at 2147483647? There's no number that's one more, so the raise isn't offered. That same number would do when the loser comes later in the HTML.
+- Should each step of a tab's history keep its own workbench? A tab keeps just one. So if you open a link over your page, change it and press Back, your page is there only if the browser still has it in memory, as Chromium does for some minutes. Otherwise Back shows the link's page, and yours is gone.
 
 ## The rules
 
@@ -120,6 +121,7 @@ That a page is one tree, with no element twice, is checked whenever one is read 
 - That a reader's CSS is read as a browser reads it. A script gives Chromium and the workbench the same 150 generated texts, and about 70 values one at a time, and compares their orders. It makes every element a block, so an inline tag such as `a` may stack differently on a real page. What's refused and what's skipped are tested by examples.
 - That the box's text and the link load back as the same page, on generated pages with awkward names and values. A script checks that no address in a value is requested.
 - That Ctrl+Z never garbles the box or the `z-index` field. It's pressed in Chromium, among random edits, loads, fixes and Undos.
+- That a reload keeps the workbench wherever the tab has been. A script reloads after thirty random walks through links, changes, Back and Forward.
 - That 24 elements stay readable and quick. Every label of the deepest page is measured and clicked in a window 1366 wide. On a phone, the picture's labels for very long names are small, and the paint order is easier to read. A script times a change on sixteen shapes of page, and allows a second for a busy machine. The slowest took about 90 ms.
 - That the caps are a browser's. Numbers of up to 100,000 digits are compared with what Chromium makes of the same text.
 - That "Check with my browser" says when it disagrees. Extra style rules make Chromium give every order of three elements, and leave each one out.

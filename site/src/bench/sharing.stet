@@ -5,7 +5,7 @@ import router
 import widgets/toasts
 import ./keeping
 import ./link
-import ./state { Setup }
+import ./state
 
 // A link opens over what the tab had, so Undo brings that back.
 task arrive {
@@ -14,27 +14,20 @@ task arrive {
   await keeping.follow_changes()
 }
 
-// A link that differs only after its `#` doesn't load the page again.
-task follow_fragment {
+// The address can change without loading the page again, as at a jump to a chapter, at Back, or at
+// a link that differs only after its `#`.
+task follow_address {
   loop {
-    seen = router.fragment()
-    await until router.fragment() != seen
-    if link.is_query(router.fragment()) {
-      open_link()
-    } else if link.is_query(seen) {
-      keeping.save()  // A jump to a chapter has taken the link out of the address.
-    }
+    seen = copy router.url
+    await until router.url != seen
+    if link.is_query(router.fragment()) { open_link() }
+    keeping.catch_up()
   }
 }
 
 fn open_link() {
-  if link.is_query(router.fragment()) { return open(link.read_query(router.fragment())) }
-  page = router.query("page") else return
-  open(link.read(page, router.query("compare") else ""))
-}
-
-fn open(linked: Setup?) {
-  if linked is some(setup) {
+  if not link.is_in_address() { return }
+  if link.from_address() is some(setup) {
     state.show(setup)
   } else {
     toasts.show(

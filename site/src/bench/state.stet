@@ -10,7 +10,7 @@ import ../words/loading { Note }
 // `pair` is the two elements that are being compared.
 pub data Setup { document: Document, pair: (Part, Part) }
 
-const shop = Setup {
+pub const shop = Setup {
   document: notation.literal(
     "0.body 1.header.relative.backdrop_filter 2.nav 3.menu.absolute.z9999 1.main 2.banner.relative.z1 3.sticker.absolute.z5 2.glow.absolute 2.card.transform 3.tooltip.absolute.z100 1.chat.fixed.z50"
   ),
