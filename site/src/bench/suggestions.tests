@@ -220,3 +220,41 @@ test "a raise outbids the winner in its own group, and nothing outside it" {
   tab.click(first_button)
   expect paint_order(tab) == "body .app .promo .bar .drop .help"
 }
+
+test "removing what shifts a box warns of that box, and isn't harmless" {
+  set_time_limit(2m)
+  tab = open_tab("/")
+  for (style, warns) in [
+    ("transform: translateX(-50%)", true),
+    ("translate: -50% 0", true),
+    ("rotate: 45deg", true),
+    ("scale: 2", true),
+    ("transform: scale(1)", false),
+    ("filter: blur(2px)", false),
+  ] {
+    load(
+      tab,
+      ".modal \{ position: fixed; z-index: 1 } .bar \{ position: absolute; left: 50%; {style}; .drop \{ position: relative; z-index: 9 } }",
+    )
+    compare(tab, ".drop", ".modal")
+    expect tab.texts(first_fix) == [
+      "Remove {style.cut(':').0} from .bar No other overlap changes."
+        + if warns { " On a real page, this may move .bar." } else { "" },
+    ]
+    expect is_first_harmless(tab) == not warns
+  }
+}
+
+test "a box that's shifted is named before those that it anchored, and the shop's card isn't" {
+  tab = open_tab("/")
+  compare(tab, ".tooltip", ".banner")
+  expect said_of(tab, "Remove transform from .card").ends_with("this may move .tooltip.")
+
+  load(
+    tab,
+    `.bar { transform: translateX(-50%); .drop { position: absolute; z-index: 9 } } .promo { position: relative; z-index: 1 }`,
+  )
+  compare(tab, ".drop", ".promo")
+  expect said_of(tab, "Remove transform from .bar")
+    == "No other overlap changes. On a real page, this may move .bar and .drop."
+}
