@@ -22,7 +22,9 @@ pub fn ending_for(setup: Setup) -> Text {
 
 pub fn is_query(text: Str) -> Bool { text.starts_with("?page=") }
 
-pub fn is_in_address() -> Bool { is_query(router.fragment()) or router.query("page") is not none }
+pub fn is_in_address() -> Bool {
+  is_query(router.fragment()) or router.query("page") is not none
+}
 
 // It's none if the page's address has no link, or a damaged one.
 pub fn from_address() -> Setup? {
