@@ -2,7 +2,7 @@
 import ./changes { holds, parent_of, precedes }
 import ./document { Change, Document }
 import ./part { Part }
-import ./style { Position, Style }
+import ./style { Applied, Effect, Position, Style }
 
 // The elements to warn of, where `after` is `before` with the change made.
 pub fn displaced(before: Document, change: Change, after: Document) -> List<Part> {
@@ -17,6 +17,9 @@ pub fn displaced(before: Document, change: Change, after: Document) -> List<Part
         and keeps_its_anchor(before, after, part)
     }
   }
+
+  // No box is shifted, turned or resized without being named.
+  claim every part: Part { result.has(part) or keeps_its_shifts(before, after, part) }
 
   is_uprooted = match change {
     :move(..) => true
@@ -123,6 +126,19 @@ spec fn keeps_its_scheme(before: Document, after: Document, part: Part) -> Bool 
       (before.style_of(part)?.position == position) == (after.style_of(part)?.position == position)
     }
   }
+}
+
+spec fn keeps_its_shifts(before: Document, after: Document, part: Part) -> Bool {
+  every effect: Effect {
+    if effect is :transform | :translate | :rotate | :scale {
+      value_or_usual(before, part, effect) == value_or_usual(after, part, effect)
+    }
+  }
+}
+
+// The usual value leaves a box just where it would be with none.
+spec fn value_or_usual(document: Document, part: Part, effect: Effect) -> Applied {
+  document.style_of(part)?.applied(effect) else effect.usual()
 }
 
 spec fn keeps_its_anchor(before: Document, after: Document, part: Part) -> Bool {
