@@ -39,10 +39,10 @@ These must always hold:
 **A fix warns of what it may move on a real page,** and then isn't colored as harmless.
 
 - A move names the element that's moved. So does a change of position, unless it's between `static` and `relative`. Its descendants aren't named.
-- Any other fix names each element whose *anchor* it changes, in document order. If there's none, there's no warning.
+- Any other fix names each element whose *anchor* it changes. One that removes `transform`, `translate`, `rotate` or `scale` also names that element itself, unless the value is exactly the usual one that a tick gives. The names are in document order, and if there's none, there's no warning.
 - Only `absolute` and `fixed` elements have an anchor. A fixed element's is its nearest ancestor with `transform`, `filter`, `backdrop-filter`, `perspective`, `translate`, `rotate` or `scale`, or a `will-change` that names one. An absolute element's is its nearest ancestor that has one of those or isn't static. With no such ancestor, it's the page.
 
-The rule has a limit: the model has no offsets, and its transforms shift nothing. So a box that's named may stay put. And one that isn't named may move, if it's a `relative` box with a `top`, say, or it loses a `translate`.
+The rule has a limit: the model has no offsets, and doesn't work out what a value does. So a box that's named may stay put, and a value such as `translateZ(0)` is warned of needlessly. And a box that isn't named may move: a skipped `top` still isn't warned of, when its box goes between `static` and `relative`.
 
 **A typed `z-index` is capped, as in a browser.** A whole number of any length above 2147483647 counts as that, and one below -2147483648 counts as that. A note says so until the field is left, and the field then shows the capped number. What isn't a whole number or `auto` is refused. A link with a number past those two is damaged, and doesn't open.
 
@@ -101,13 +101,13 @@ An element's *level* is what it competes with: its `z-index`, or 0 if it's posit
 - No kind of fix is missed. If a single change to an element would reverse the comparison, exactly one change of that kind is suggested for that element. The kinds are changing its position, setting or removing its `z-index`, adding an effect, removing a particular effect, and moving it. So a higher number may work and not be listed, where removing the number is.
 - A raise is offered just when the rule above calls for one and it works. It has the rule's element and number, and comes first, with all the single changes after it. It never takes an effect away, or restyles an element that has a position.
 - A fix's side effects are exactly the other pairs that trade places and whose boxes overlap in the model. On a page with a name that isn't the shop's, that's every pair that trades places. If all the names are the shop's, only pairs that overlap in the shop count, even if the reader wrote the page.
-- A fix warns of exactly the elements that the rule above says it may move, once each and in document order. With no warning, every element keeps its parent and its anchor, and no position changes but between `static` and `relative`. A real box may still move, as when it loses a `translate`.
+- A fix warns of exactly the elements that the rule above says it may move, once each and in document order. With no warning, every element keeps its parent and its anchor, and no position changes but between `static` and `relative`. An element that loses a `transform`, `translate`, `rotate` or `scale` is always named, unless that had the usual value. A real box may still move, as when it has a `top` that was skipped.
 
 Working out the order, a verdict, a change or the fixes always ends, without a panic. The proofs suppose that the stack and memory don't run out, and a page has at most 24 elements and the body.
 
 **Where the proofs stop.** They're about the model, and not about a browser.
 
-- They take as given what seals an element, what level a style has, which effects a `will-change` names, which names are the shop's and where its boxes lie. They take the rule for a warning as given too, and no test measures what really moves in a browser.
+- They take as given what seals an element, what level a style has, which effects a `will-change` names, which names are the shop's and where its boxes lie. They take the rule for a warning as given too, and that the usual values shift nothing. No test measures what really moves in a browser.
 - What comes in is only tested. That's reading CSS or a link, and turning a drop, or a typed number once it's been read, into a change.
 - What's shown is only tested. That's the picture, the colors and every sentence, including a fix's own wording.
 

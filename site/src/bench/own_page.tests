@@ -80,18 +80,17 @@ test "a value seals just when it does in the browser" {
   }
 }
 
-test "removing an effect warns only if it anchored something" {
+test "removing an effect warns only if it anchored or shifted something" {
   tab = open_tab("/")
-  for (style, warns) in [
-    ("translate: -50% 0", true),
-    ("will-change: scale", true),
-    ("will-change: opacity", false),
-    ("clip-path: circle(0)", false),
+  for (style, warning) in [
+    ("translate: -50% 0", " On a real page, this may move .bar and .drop."),
+    ("will-change: scale", " On a real page, this may move .drop."),
+    ("will-change: opacity", ""),
+    ("clip-path: circle(0)", ""),
   ] {
     load(tab, bar_with(style))
     expect said_of(tab, "Remove {style.cut(':').0} from .bar")
-      == "No other overlap changes."
-        + if warns { " On a real page, this may move .drop." } else { "" }
+      == "No other overlap changes.{warning}"
   }
 }
 

@@ -31,13 +31,15 @@ pub fn displaced(before: Document, change: Change, after: Document) -> List<Part
   }
 
   prove is_uprooted == (change is :move(..) or not keeps_its_scheme(before, after, change.part()))
-  if is_uprooted { [change.part()] } else { reanchored(before, after) }
+  if is_uprooted { [change.part()] } else { unsettled(before, change, after) }
 }
 
-fn reanchored(before: Document, after: Document) -> List<Part> {
+// The elements that get another anchor, or lose a shift.
+fn unsettled(before: Document, change: Change, after: Document) -> List<Part> {
   proved require every part: Part { (before.find(part) is none) == (after.find(part) is none) }
   claim every part: Part {
-    result.has(part) == not keeps_its_anchor(before, after, part)
+    result.has(part)
+      == (not keeps_its_anchor(before, after, part) or loses_a_shift(before, change, part))
   }
 
   claim is_in_order(before, result)
@@ -48,13 +50,22 @@ fn reanchored(before: Document, after: Document) -> List<Part> {
       parts.has(part)
         == (before.find(part) is some(seen)
           and seen < at
-          and not keeps_its_anchor(before, after, part))
+          and (not keeps_its_anchor(before, after, part) or loses_a_shift(before, change, part)))
     }
 
-    if anchor(before, node.part) != anchor(after, node.part) { parts.push(node.part) }
+    is_reanchored = anchor(before, node.part) != anchor(after, node.part)
+    if is_reanchored or loses_a_shift(before, change, node.part) { parts.push(node.part) }
   }
 
   parts
+}
+
+fn loses_a_shift(before: Document, change: Change, part: Part) -> Bool {
+  change is :set_effect(changed, effect, false)
+    and changed == part
+    and effect.shifts
+    and before.style_of(part)?.applied(effect) is some(was)
+    and was != effect.usual()
 }
 
 fn are_placed_alike(a: Position, b: Position) -> Bool {
@@ -115,7 +126,7 @@ spec fn may_move(before: Document, change: Change, after: Document, part: Part) 
   if change is :move(..) or not keeps_its_scheme(before, after, change.part()) {
     part == change.part()
   } else {
-    not keeps_its_anchor(before, after, part)
+    not keeps_its_anchor(before, after, part) or not keeps_its_shifts(before, after, part)
   }
 }
 

@@ -8,21 +8,22 @@ pub type ZIndex = Int where -max_z_index - 1 <= it <= max_z_index
 
 // Each of these seals an element. The values are ones that neither move nor hide its box. One that
 // `anchors` is also where the absolute and fixed boxes inside it are measured from, which for
-// `will-change` is up to the effects that it names.
-pub table Effect  | property: Literal | value: Literal                | anchors: Bool {
-  opacity         | "opacity"         | "0.99"                        | false
-  transform       | "transform"       | "scale(1)"                    | true
-  filter          | "filter"          | "blur(0)"                     | true
-  backdrop_filter | "backdrop-filter" | "blur(8px)"                   | true
-  will_change     | "will-change"     | "transform"                   | false
-  isolation       | "isolation"       | "isolate"                     | false
-  mix_blend_mode  | "mix-blend-mode"  | "multiply"                    | false
-  clip_path       | "clip-path"       | "inset(0)"                    | false
-  mask_image      | "mask-image"      | "linear-gradient(#000, #000)" | false
-  perspective     | "perspective"     | "800px"                       | true
-  translate       | "translate"       | "0"                           | true
-  rotate          | "rotate"          | "0deg"                        | true
-  scale           | "scale"           | "1"                           | true
+// `will-change` is up to the effects that it names. One that `shifts` may move its own box, with
+// any other value.
+pub table Effect  | property: Literal | value: Literal                | anchors: Bool | shifts: Bool {
+  opacity         | "opacity"         | "0.99"                        | false         | false
+  transform       | "transform"       | "scale(1)"                    | true          | true
+  filter          | "filter"          | "blur(0)"                     | true          | false
+  backdrop_filter | "backdrop-filter" | "blur(8px)"                   | true          | false
+  will_change     | "will-change"     | "transform"                   | false         | false
+  isolation       | "isolation"       | "isolate"                     | false         | false
+  mix_blend_mode  | "mix-blend-mode"  | "multiply"                    | false         | false
+  clip_path       | "clip-path"       | "inset(0)"                    | false         | false
+  mask_image      | "mask-image"      | "linear-gradient(#000, #000)" | false         | false
+  perspective     | "perspective"     | "800px"                       | true          | false
+  translate       | "translate"       | "0"                           | true          | true
+  rotate          | "rotate"          | "0deg"                        | true          | true
+  scale           | "scale"           | "1"                           | true          | true
 }
 
 // The name is in any letter case.
