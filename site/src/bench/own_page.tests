@@ -1,7 +1,7 @@
 import test_tabs { BrowserTab, css, open_tab, wait }
 import ./steps {
   bring_back, compared, headline, layers, load, paint_order, paste_over, row, said_of, shop_layers,
-  text_box, write,
+  shop_spots_notice, text_box, under_the_picture, write,
 }
 
 with test_tabs
@@ -229,4 +229,26 @@ test "the box stays scrolled to the same lines as it follows the workbench" {
 
 fn scrolled_by(tab: BrowserTab) -> F64 {
   tab.bounding_box(css(".own-page")).y - tab.bounding_box(text_box).y
+}
+
+const three_shop_names = `.header { position: sticky; z-index: 1 } .card { position: relative; z-index: 3 } .chat { position: fixed; z-index: 2 }`
+
+test "a page whose names happen to be the shop's is told so, after a reload and from its link" {
+  tab = open_tab("/")
+  load(tab, three_shop_names)
+  tab.type("First element", ".header")
+  tab.type("Second element", ".card")
+  expect headline(tab) == ".card is above .header, though they don’t overlap."
+  expect said_of(tab, "Set z-index: 4 on .header") == "No other overlap changes."
+  expect under_the_picture(tab) == [shop_spots_notice]
+  tab.reload()
+  expect under_the_picture(tab) == [shop_spots_notice]
+
+  tab.click("Copy link")
+  friend = open_tab("/?{(tab.copied() else "").cut('?').1 else ""}", browser: "friend")
+  expect under_the_picture(friend) == [shop_spots_notice]
+
+  load(tab, three_shop_names.replace(".chat", ".help"))
+  expect not tab.is_visible(shop_spots_notice)
+  expect said_of(tab, "Set z-index: 4 on .header") == "Also puts .header over .help."
 }
