@@ -1,5 +1,9 @@
 import test_tabs { BrowserTab, css, open_tab }
-import ./steps { headline, layers, row, rows, shop_layers }
+import ./link
+import ./state { Setup }
+import ./steps { headline, layers, row, rows, shop_layers, shop_spots_notice, under_the_picture }
+import ../model/document { Document }
+import ../model/samples { own_sample, sample }
 
 with test_tabs
 
@@ -182,16 +186,17 @@ test "padlocks and gold numbers mark just the sealed elements" {
     == [".header auto", ".menu 9999", ".card auto", ".tooltip 100", ".sticker 5", ".chat 50"]
 }
 
+const plain_notice =
+  "Your CSS doesn’t say where its boxes lie, so here they’re plain, and all overlap each other."
+
 test "a reader's names get plain boxes, and can be compared, restyled, moved and checked" {
   tab = open_tab("/")
-  notice =
-    "Your CSS doesn’t say where its boxes lie, so here they’re plain, and all overlap each other."
-  expect not tab.is_visible(notice)
+  expect not tab.is_visible(plain_notice)
 
   tab.visit(
     "/?page=0.body+1.tag-main.opacity+2.id-main.absolute.z9+1.main.relative&compare=body.main"
   )
-  expect tab.is_visible(notice)
+  expect tab.is_visible(plain_notice)
     and tab.texts(css("#workbench .art text")) == ["main", "#main", ".main"]
   tab.type("First element", "#main")
   expect headline(tab) == ".main covers #main."
@@ -204,4 +209,29 @@ test "a reader's names get plain boxes, and can be compared, restyled, moved and
   expect tab.texts(css("#workbench .label")) == ["body", "main flow", "#main 9", ".main auto"]
   tab.click("Check with my browser")
   expect tab.is_visible("Your browser stacked real elements in exactly this order.")
+}
+
+fn notices_for(tab: BrowserTab, document: Document) -> List<Text> {
+  tab.visit("/{link.query_for(Setup { document, pair: (:body, document.nodes[1].part) })}")
+  expect rows(tab) == document.parts().map(part => part.selector()).join(" ")
+  under_the_picture(tab)
+}
+
+test "every page but the whole shop is told where its boxes lie, however it's styled or nested" {
+  set_time_limit(2m)
+  tab = open_tab("/")
+  for size in 1..=10 {
+    shop_names = Document.of(sample(u32(size)).nodes[..=size]) else panic("it's a tree")
+    expect notices_for(tab, shop_names) == if size < 10 { [shop_spots_notice] } else { [] }
+    expect notices_for(tab, own_sample(u32(size))) == [plain_notice]
+  }
+}
+
+test "a chapter's page is told so on the workbench, and not in its chapter" {
+  tab = open_tab("/")
+  tab.click(css("#negative .choices button:first-child"))
+  expect not tab.is_visible(shop_spots_notice)
+  tab.click("Open in the workbench")
+  expect under_the_picture(tab) == [shop_spots_notice]
+  expect tab.count(css("small", text: shop_spots_notice)) == 1
 }
