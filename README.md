@@ -58,7 +58,7 @@ The rule has a limit: the model has no offsets, and doesn't work out what a valu
 - **What's refused.** Broken syntax, at-rules, other selectors and too many rules are. So is a `position`, `z-index`, `opacity` or `isolation` that isn't one of its plain keywords or numbers, and `var()` or a keyword such as `inherit` in any property that counts. A refusal gives the line and the reason, and changes nothing.
 - **Other values are taken on trust.** So `transform: banana` seals here, though a browser would drop it. "Check with my browser" drops it too, and so may disagree. It stacks the usual value in place of any other that's taken on trust, so that nothing is fetched.
 - **Loading** a different page is one step of Undo. The pair stays if both names remain, and otherwise is the last two elements, counting the body.
-- **The boxes** keep their pictures and spots if all the names are the shop's. Otherwise they're plain, and all overlap each other.
+- **The boxes** keep their pictures and spots if all the names are the shop's. Otherwise they're plain, and all overlap each other. A notice under the workbench's picture says which, unless the page has just the shop's ten names. Names can't tell whose page it is, so a chapter's page gets the notice too, once it's on the workbench.
 - **Only what counts is kept.** An effect that doesn't seal is dropped, and so is a skipped name in `will-change`. An opacity is read in 32 bits, as in a browser, so 0.99999999 is 1. An effect that's unticked and ticked again gets the usual value.
 - **The box follows the workbench.** It's rewritten when the page changes, or when it's opened again. "Bring back what I wrote" then restores the last text that the reader wrote. The note stays with its page through changes and Undo.
 - **Ctrl+Z** takes back typing, as far as the last time that the workbench wrote in the box. So it does in the `z-index` field. It never takes back a fix, which is Undo's job.

@@ -53,6 +53,10 @@ pub view Workbench() {
           <small class="muted">
             "Your CSS doesn’t say where its boxes lie, so here they’re plain, and all overlap each other."
           </small>
+        } else if state.document.nodes.size < shop_parts.size {
+          <small class="muted">
+            "These names are all the shop's, so the boxes take the shop's spots, and only overlaps there count. Rename one to make them all overlap."
+          </small>
         }
       </div>
       <div class="panel comparing">
