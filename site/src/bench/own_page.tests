@@ -252,3 +252,27 @@ test "a page whose names happen to be the shop's is told so, after a reload and 
   expect not tab.is_visible(shop_spots_notice)
   expect said_of(tab, "Set z-index: 4 on .header") == "Also puts .header over .help."
 }
+
+test "a will-change that a browser drops is skipped, and the browser agrees" {
+  set_time_limit(2m)
+  tab = open_tab("/")
+  for value in [
+    "transform,", "auto, transform", "transform, None", "transform, 3px", "transform opacity",
+  ] {
+    load(tab, bar_with("will-change: {value}"))
+    expect paint_order(tab) == "body .bar .promo .drop" and note(tab) == ["Skipped will-change."]
+    if tab.is_visible("Check with my browser") { tab.click("Check with my browser") }
+    expect tab.is_visible("Your browser stacked real elements in exactly this order.")
+  }
+}
+
+test "an earlier will-change still counts after one that's dropped" {
+  tab = open_tab("/")
+  for (style, remark) in [
+    ("will-change: transform; will-change: top,", "Skipped will-change."),
+    ("will-change: transform, top", "Skipped top (in will-change)."),
+  ] {
+    load(tab, bar_with(style))
+    expect paint_order(tab) == "body .bar .drop .promo" and note(tab) == [remark]
+  }
+}
