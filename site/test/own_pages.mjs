@@ -57,6 +57,19 @@ function randomPage() {
   return css;
 }
 
+// A browser drops most of these lists. Each odd piece comes by itself, before and after an effect,
+// and in random lists.
+function willChangeLists() {
+  const pieces = [
+    ",", "top", "Scale", "AUTO", "None", "all", "default", "Will-Change", "\\61ll", "auto-", "_", "é", "--", "--3",
+    "-", "-a", "3", "3px", "-3px", "1.5", "\\33 px", "-\\33 ", "a\\,b", "a b", "#a", "@a", "'a'", "a(b, c)", "[a]", "url(a)",
+  ];
+  const piece = () => oneOf(["opacity", "left", oneOf(pieces)]);
+  const randomList = () => piece() + Array.from({ length: 1 + below(3) }, () => gap() + oneOf([",", ",", ",", " "]) + gap() + piece()).join("");
+  return pieces.flatMap((odd) => [odd, `${odd}, rotate`, `rotate,${odd}`])
+    .concat(Array.from({ length: 60 }, randomList), "rotate,", ",rotate");
+}
+
 // This runs in the page. For each text, it gives the workbench's order and then Chromium's.
 async function stackBothWays(find, texts) {
   (await find(".tools [aria-expanded]")).click();
@@ -122,6 +135,12 @@ await withChromium(async (inTab) => {
   const texts = Object.entries(choices)
     .flatMap(([property, values]) => values.map((value) => barWith(`${property}: ${value}`)))
     .concat(Array.from({ length: 150 }, randomPage));
+
+  // The second of each two shows whether the list overrides an earlier one.
+  for (const list of willChangeLists()) {
+    texts.push(barWith(`will-change: ${list}`), barWith(`will-change: filter; will-change: ${list}`));
+  }
+
   const answers = await inTab("", stackBothWays, texts);
   assert.deepEqual(texts.filter((_, at) => `${answers[at][0]}` !== `${answers[at][1]}`), []);
 
