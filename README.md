@@ -54,6 +54,7 @@ The rule has a limit: the model has no offsets, and doesn't work out what a valu
 - **Comments, strings, spacing, letter case, repeats and `!important`** work as in CSS. A `z-index` is capped as when it's typed.
 - **What seals.** `opacity` does below 1 or 100%, `isolation` as `isolate`, and `mix-blend-mode` unless it's `normal`. `transform`, `filter`, `backdrop-filter`, `clip-path`, `mask-image`, `perspective`, `translate`, `rotate` and `scale` do unless they're `none`. `will-change` does if it names any of those.
 - **What's skipped.** Every other property is, and so is any other name in `will-change` but `auto`. A note lists them.
+- **A `will-change` that a browser drops** is skipped whole, so an earlier one still counts, and the note lists "will-change". A browser takes only `auto` alone, or single names with one comma between each two, none of which is `auto`, `none`, `all`, `default` or `will-change`, in any letter case.
 - **What's warned of.** The note warns of skipped names that begin with `display`, `float`, `overflow`, `contain`, `mask`, `animation`, `transform-style` or `content-visibility`, and of any of the thirteen effects with `-webkit-` before its name. In a `will-change`, it warns of all those, and of `position` and `z-index`. This list isn't complete: a skipped property that gets no warning, such as `view-transition-name`, may still change the answer on a real page.
 - **What's refused.** Broken syntax, at-rules, other selectors and too many rules are. So is a `position`, `z-index`, `opacity` or `isolation` that isn't one of its plain keywords or numbers, and `var()` or a keyword such as `inherit` in any property that counts. A refusal gives the line and the reason, and changes nothing.
 - **Other values are taken on trust.** So `transform: banana` seals here, though a browser would drop it. "Check with my browser" drops it too, and so may disagree. It stacks the usual value in place of any other that's taken on trust, so that nothing is fetched.
@@ -118,7 +119,7 @@ That a page is one tree, with no element twice, is checked whenever one is read 
 ### Only tested
 
 - That the model is CSS, which includes what seals and what level a style has. Generated pages, whose elements have up to three effects, are compared with a separate version of the CSS specification's steps. Sixty of them, and each seal by itself, are compared with real elements in Chromium.
-- That a reader's CSS is read as a browser reads it. A script gives Chromium and the workbench the same 150 generated texts, and about 70 values one at a time, and compares their orders. It makes every element a block, so an inline tag such as `a` may stack differently on a real page. What's refused and what's skipped are tested by examples.
+- That a reader's CSS is read as a browser reads it. A script gives Chromium and the workbench the same 150 generated texts, about 70 values one at a time and about 150 odd `will-change` lists, and compares their orders. It makes every element a block, so an inline tag such as `a` may stack differently on a real page. What's refused and what's skipped are tested by examples.
 - That the box's text and the link load back as the same page, on generated pages with awkward names and values. A script checks that no address in a value is requested.
 - That Ctrl+Z never garbles the box or the `z-index` field. It's pressed in Chromium, among random edits, loads, fixes and Undos.
 - That a reload keeps the workbench wherever the tab has been. A script reloads after thirty random walks through links, changes, Back and Forward.

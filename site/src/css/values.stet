@@ -11,7 +11,7 @@ const wide_keywords: List<Text> = [
   "inherit", "initial", "unset", "revert", "revert-layer", "revert-rule",
 ]
 
-// It's none for a property that's skipped. `value` comes without its `!important`.
+// It's none for a declaration that's skipped. `value` comes without its `!important`.
 pub fn read(property: Token, value: [Token]) -> Setting? {
   name = try property.keyword()
   effect = effect_named(name)
@@ -27,6 +27,7 @@ pub fn read(property: Token, value: [Token]) -> Setting? {
     }
   }
 
+  if effect == :will_change and not is_name_list(value) { return none }
   if effect is some(known) { return :effect(known, sealing_value(known, property, value)) }
   if name == "position" {
     return :position(
@@ -97,17 +98,23 @@ fn is_digits(text: Str) -> Bool {
   not text.is_empty() and text.bytes.all(byte => byte.is_digit())
 }
 
-// What lies between the commas.
-fn names_in(value: [Token]) -> List<Text> {
-  var names = List<Text>(), start = 0
-  for at in 0..=value.size {
-    if at < value.size and (value[at].text != "," or value[at].depth > value[0].depth) { continue }
-    item = value[start..at]
-    names.push(if item is [only] and only.kind is :word(name) { name } else { text_of(item) })
-    start = at + 1
+// A browser drops a `will-change` that's anything else.
+fn is_name_list(value: [Token]) -> Bool {
+  if keyword(value) == "auto" { return true }
+  value.size % 2 == 1 and every at, token in value {
+    if at % 2 == 0 { is_listable(token) } else { token.text == "," }
   }
-
-  names.filter(name => not name.is_empty())
 }
 
-fn is_effect(name: Str) -> Bool { effect_named(name) is not none | some(:will_change) }
+// A word that begins as a number does, or is only a hyphen, isn't a name.
+fn is_listable(token: Token) -> Bool {
+  token.keyword() is some(word)
+    and word is not "auto" | "none" | "all" | "default" | "will-change"
+    and token.text.trim_prefix("-").get(0) is not none | some('0'..='9')
+}
+
+fn names_in(list: [Token]) -> List<Text> {
+  list.filter_map(token => if token.kind is :word(name) { some(name) } else { none })
+}
+
+fn is_effect(name: Str) -> Bool { effect_named(name) is not none }

@@ -34,10 +34,12 @@ test meaning {
   "mix-blend-mode: normal"                  => "no seal"
   "mix-blend-mode: screen"                  => "screen"
   "will-change: auto"                       => "no seal"
-  "will-change: will-change, z-index"       => "no seal"
-  "will-change: opacity scale"              => "no seal"
+  "will-change: will-change, z-index"       => "skipped"
+  "will-change: opacity scale"              => "skipped"
   "will-change: top,Opacity , scale"        => "Opacity, scale"
   "will-change: opacity, unset"             => "refused"
+  "will-change: unset,"                     => "refused"
+  "will-change: var(--a) top"               => "refused"
   "color: var(--ink)"                       => "skipped"
   "display: inherit"                        => "skipped"
 }
@@ -64,4 +66,5 @@ test "each effect's usual value seals, and none takes var() or inherit" {
   }
 }
 
-expect other_names(tokens.of("top, opacity, AUTO, contain")) == ["top", "contain"]
+expect other_names(tokens.of("top, opacity, contain")) == ["top", "contain"]
+expect other_names(tokens.of("AUTO")).is_empty()
