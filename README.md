@@ -17,7 +17,6 @@ It's written in Stet, whose pages are experimental, and it has only been tried i
 
 ## Questions for the owner
 
-- Should a static loser be raised to a tie with a winner at 2147483647? There's no number that's one more, so the raise isn't offered. That same number would do when the loser comes later in the HTML.
 - Should each step of a tab's history keep its own workbench? A tab keeps just one. So if you open a link over your page, change it and press Back, your page is there only if the browser still has it in memory, as Chromium does for some minutes. Otherwise Back shows the link's page, and yours is gone.
 
 ## The rules
