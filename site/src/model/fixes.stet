@@ -58,6 +58,7 @@ pub fn to_lift(document: Document, chosen: Part, other: Part) -> List<Fix> {
 // The gentlest fix of each kind for each element, with the gentlest of all first.
 fn single_changes(document: Document, chosen: Part, other: Part) -> List<Fix> {
   claim every fix in result { fix.change is not :raise(..) }
+  claim every fix in result { owns_up(document, fix, chosen, other) }
 
   first_of_each_kind(all_that_work(document, chosen, other).sorted_by(fix => upheaval(fix, chosen)))
 }
