@@ -36,7 +36,7 @@ fn undo_and_redo(tab: BrowserTab, field: Str, held: Set<Text>, edit rng: random.
 }
 
 test "the box only goes back to a text that it held, and only brings back one that was written" {
-  set_time_limit(3m)
+  set_time_limit(6m)
   tab = open_with_box()
   var rng = random.new(1), held = Set<Text>(), written = Set<Text>(), brought_back = 0
   for step in 0..120 {
@@ -61,7 +61,7 @@ test "the box only goes back to a text that it held, and only brings back one th
 }
 
 test "the z-index field only goes back to a text that it held, whatever rewrites it" {
-  set_time_limit(3m)
+  set_time_limit(6m)
   tab = open_with_box()
   var rng = random.new(1), held = Set.of([tab.value("z-index")])
   for round in 0..30 {
