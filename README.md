@@ -15,10 +15,6 @@ It's written in Stet, whose pages are experimental, and it has only been tried i
     stet prove          # proves the claims
     stet release        # writes the site to site/dist
 
-## Questions for the owner
-
-- Should each step of a tab's history keep its own workbench? A tab keeps just one. So if you open a link over your page, change it and press Back, your page is there only if the browser still has it in memory, as Chromium does for some minutes. Otherwise Back shows the link's page, and yours is gone.
-
 ## The rules
 
 The model follows CSS's paint order for plain blocks. An element is *sealed* if it's `fixed` or `sticky`, if it's positioned and has a `z-index`, or if it has one of thirteen effects, such as `opacity`. A static element's `z-index` is ignored. Each box keeps its spot however it's styled or moved, and the body can't be changed. It stands for the root, which in real CSS is `html`. Flex and grid items, floats, text, clipping and the top layer are left out, and the essay says so.
@@ -130,6 +126,15 @@ That a page is one tree, with no element twice, is checked whenever one is read 
 - That a raise only fails to work when the element on top is inside the loser.
 - That the method in the essay's closing steps gives the model's answer, and that an explanation's sentences are true of its page. Both are tried on every pair of generated pages.
 - All else that's drawn or put into words, which includes the lines of ancestors, the fixes with their warnings and colors, the note on a capped number and the groups' cases on the screen, and the controls, Undo, links, reloads and puzzles.
+
+## Limits
+
+- A tab keeps just one workbench. If you open a link over your page, change it and press Back, your page is there only if the browser still has it in memory, as Chromium does for some minutes.
+- "Check with my browser" agrees with a wrong answer for `mask-image: none, none`, and for an `if()`, `env()` or `attr()` that comes to `none`.
+- `-webkit-mask` and `all` are skipped with no warning, and a link doesn't carry the note.
+- Only one text is set aside, so a draft is lost if an older text is brought back and the page then changes.
+- Alt, Shift and an arrow move the tree's focused row, which may not be the selected element.
+- Fixes are ranked by side effects, and not by warnings.
 
 ## The code
 
