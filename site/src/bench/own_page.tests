@@ -1,7 +1,8 @@
 import test_tabs { BrowserTab, css, open_tab, wait }
 import ./steps {
-  bring_back, compared, headline, layers, load, paint_order, paste_over, row, said_of, shop_layers,
-  shop_spots_notice, text_box, under_the_picture, write,
+  bar_page, bar_with, bring_back, compare, compared, first_fix, send_to_a_friend, headline, layers,
+  load, paint_order, paste_over, row, said_of, shop_layers, shop_spots_notice, text_box,
+  under_the_picture, write,
 }
 
 with test_tabs
@@ -10,10 +11,6 @@ const reasons = css("#workbench .reasons")
 const alert = css(".own-page [role=alert]")
 
 fn note(tab: BrowserTab) -> List<Text> { tab.texts(css(".load-note p")) }
-
-fn bar_with(style: Str) -> Text {
-  ".bar \{ {style}; .drop \{ position: absolute; z-index: 9 } } .promo \{ position: relative; z-index: 1 }"
-}
 
 test "a reader's page is explained and fixed in their names, and two Undos bring back the shop" {
   tab = open_tab("/")
@@ -164,8 +161,7 @@ test "a value is quoted exactly, after a reload, from a link and from the box's 
   tab.reload()
   expect tab.texts(quoted) == [style]
 
-  tab.click("Copy link")
-  friend = open_tab("/?{(tab.copied() else "").cut('?').1 else ""}", browser: "friend")
+  friend = send_to_a_friend(tab)
   expect friend.texts(quoted) == [style]
 
   tab.click("Use my own page")
@@ -178,29 +174,27 @@ test "the box follows the workbench, and what the reader wrote can be brought ba
   write(tab, ".unfinished \{")
   tab.click(row("nav"))
   tab.type("First element", ".chat")
-  expect tab.value(text_box) == ".unfinished \{" and not tab.is_visible("Bring back what I wrote")
+  expect tab.value(text_box) == ".unfinished \{" and not tab.is_visible(bring_back)
 
   tab.click("scale")
   tab.click("rotate")
   expect tab.value(text_box).contains(".nav \{\n    rotate: 0deg;\n    scale: 1;")
-  tab.click("Bring back what I wrote")
+  tab.click(bring_back)
   expect tab.value(text_box) == ".unfinished \{"
 
   tab.click("Use my own page")
   tab.click("Use my own page")
   expect tab.value(text_box).starts_with(".header \{")
-  tab.click("Bring back what I wrote")
+  tab.click(bring_back)
   expect tab.value(text_box) == ".unfinished \{"
 }
-
-const bar_page = `.bar { opacity: .9; display: flex; .drop { position: absolute; z-index: 9999 } } .promo { position: relative; z-index: 1 }`
 
 test "Ctrl+Z after a fix leaves the box and the reader's text alone, and still takes back typing" {
   tab = open_tab("/")
   tab.click("Use my own page")
   paste_over(tab, text_box, bar_page)
   tab.click("Load")
-  tab.click(css(".suggestions li:first-child button"))
+  tab.click(first_fix)
   fixed = tab.value(text_box)
   tab.press("ctrl+z")
   expect tab.value(text_box) == fixed and fixed.contains("z-index: 2;")
@@ -236,16 +230,14 @@ const three_shop_names = `.header { position: sticky; z-index: 1 } .card { posit
 test "a page whose names happen to be the shop's is told so, after a reload and from its link" {
   tab = open_tab("/")
   load(tab, three_shop_names)
-  tab.type("First element", ".header")
-  tab.type("Second element", ".card")
+  compare(tab, ".header", ".card")
   expect headline(tab) == ".card is above .header, though they don’t overlap."
   expect said_of(tab, "Set z-index: 4 on .header") == "No other overlap changes."
   expect under_the_picture(tab) == [shop_spots_notice]
   tab.reload()
   expect under_the_picture(tab) == [shop_spots_notice]
 
-  tab.click("Copy link")
-  friend = open_tab("/?{(tab.copied() else "").cut('?').1 else ""}", browser: "friend")
+  friend = send_to_a_friend(tab)
   expect under_the_picture(friend) == [shop_spots_notice]
 
   load(tab, three_shop_names.replace(".chat", ".help"))

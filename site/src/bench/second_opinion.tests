@@ -1,6 +1,5 @@
 import test_tabs { BrowserTab, css, open_tab }
-import ./link
-import ./state { Setup }
+import ./steps { visit }
 import ../model/notation { literal }
 import ../model/paint
 import ../model/samples { own_sample, sample }
@@ -30,7 +29,7 @@ test "Chromium stacks sixty random pages as the model does" {
   tab = open_tab("/")
   for seed in 0..60 {
     document = sample(u32(seed))
-    tab.visit("/{link.query_for(Setup { document, pair: (:menu, :banner) })}")
+    visit(tab, document, (:menu, :banner))
     expect tab.is_enabled("Start over")
     expect check(tab) == paint.order(document).map(at => document.nodes[at].part.name()).join(" ")
   }
@@ -41,7 +40,7 @@ test "and thirty of a reader's, whose values would move or hide their boxes" {
   tab = open_tab("/")
   for seed in 0..30 {
     document = own_sample(u32(seed))
-    tab.visit("/{link.query_for(Setup { document, pair: (:body, document.nodes[1].part) })}")
+    visit(tab, document, (:body, document.nodes[1].part))
     expect check(tab) == paint.order(document).map(at => document.nodes[at].part.name()).join(" ")
   }
 }

@@ -1,5 +1,5 @@
 import test_tabs { BrowserTab, css, open_tab }
-import ./steps { headline, layers, row, shop_layers }
+import ./steps { first_fix, headline, layers, row, send_to_a_friend, shop_layers }
 
 with test_tabs
 
@@ -8,10 +8,8 @@ test "a copied link opens the same page and pair in another browser" {
   tab.drag(row("tooltip"), row("body"))
   tab.type("z-index", "-7")
   tab.type("Second element", ".tooltip")
-  tab.click("Copy link")
-  query = (tab.copied() else "").cut('?').1 else ""
 
-  friend = open_tab("/?{query}", browser: "friend")
+  friend = send_to_a_friend(tab)
   expect layers(friend) == layers(tab) and layers(friend) != shop_layers
   expect headline(friend) == ".tooltip covers .banner."
   expect friend.bounding_box(css(".bench")).y < 400.0
@@ -66,7 +64,7 @@ fn change_by(tab: BrowserTab, way: Str) {
     "number" => tab.type("z-index", "-12")
     "drag" => tab.drag(row("menu"), row("body"))
     "pair" => tab.type("First element", "body")
-    "fix" => tab.click(css(".suggestions li:first-child button"))
+    "fix" => tab.click(first_fix)
     "chapter" => {
       tab.click(css("#negative .choices button:first-child"))
       tab.click("Open in the workbench")

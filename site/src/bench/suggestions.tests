@@ -1,7 +1,9 @@
-import test_tabs { BrowserTab, css, open_tab }
-import ./link
-import ./state { Setup }
-import ./steps { deepest, headline, layers, load, paint_order, said_of, shop_layers, text_box }
+import test_tabs { css, open_tab }
+import ./steps {
+  bar_with, compare, deepest, first_fix, headline, is_first_harmless, layers, load,
+  load_hidden_drop, paint_order, said_of, shop_layers, show_every_fix, text_box, visit,
+}
+import ../model/notation { literal }
 import ../model/samples { sample }
 
 with test_tabs
@@ -26,37 +28,25 @@ test "a fix that lowers a group owns up to all that rises over it" {
     .has("Remove transform from .card Also puts .glow over .card and .tooltip.")
 }
 
-// Opens a link, and lists all of its fixes.
-fn fixes_for(tab: BrowserTab, query: Str) -> List<Text> {
-  tab.visit("/{query}")
-  if tab.count(css(".suggestions .link")) > 0 { tab.click(css(".suggestions .link")) }
-  tab.texts(css(".suggestions li > button"))
-}
-
-// What a fix says that it may move.
-fn warned_of(tab: BrowserTab, page: Str, instruction: Str) -> Text? {
-  shown = fixes_for(tab, "?page={page}&compare=menu.banner")
-  fix = shown.first_where(text => text.starts_with(instruction))
-    else panic("no fix is {instruction}")
-  try fix.cut_text(" On a real page, this may move ").1
-}
-
 test "a fix warns of the boxes whose anchor it takes away, and of no others" {
   tab = open_tab("/")
-  rest = "2.menu.absolute.z9999+2.chat.fixed+1.banner.relative.z1"
-  transformed = "0.body+1.header.transform+{rest}"
-  expect warned_of(tab, transformed, "Remove transform from .header") == ".menu and .chat."
-  expect warned_of(tab, transformed, "Set position: static on .banner") is none
-  expect warned_of(tab, "0.body+1.header.relative.filter+{rest}", "Remove filter from .header")
-    == ".chat."
-  expect warned_of(tab, "0.body+1.header.relative.opacity+{rest}", "Remove opacity from .header")
-    is none
+  rest = "2.menu.absolute.z9999 2.chat.fixed 1.banner.relative.z1"
+  for (header, instruction, moved) in [
+    ("transform", "Remove transform from .header", some(".menu and .chat.")),
+    ("transform", "Set position: static on .banner", none),
+    ("relative.filter", "Remove filter from .header", some(".chat.")),
+    ("relative.opacity", "Remove opacity from .header", none),
+  ] {
+    visit(tab, literal("0.body 1.header.{header} {rest}"), (:menu, :banner))
+    expect said_of(tab, instruction).cut_text(" On a real page, this may move ").1 == moved
+  }
 }
 
 test "a fix that unpins or moves a box names it alone, and doesn't look harmless" {
   tab = open_tab("/")
-  page = "0.body+1.header.relative+2.menu.absolute+1.banner.fixed"
-  expect warned_of(tab, page, "Move .header to the end of body") == ".header."
+  visit(tab, literal("0.body 1.header.relative 2.menu.absolute 1.banner.fixed"), (:menu, :banner))
+  expect said_of(tab, "Move .header to the end of body")
+    == "No other overlap changes. On a real page, this may move .header."
   expect tab.texts(css(".suggestions li")).has(
     "Set position: static on .banner No other overlap changes. On a real page, this may move .banner."
   )
@@ -76,7 +66,9 @@ test "each fix is drawn with its warning, and looks harmless only if it has noth
       (:menu, :banner)
     }
 
-    shown = fixes_for(tab, link.query_for(Setup { document, pair }))
+    visit(tab, document, pair)
+    show_every_fix(tab)
+    shown = tab.texts(css(".suggestions li > button"))
     expect shown.map(text => text.cut_text(" On a real page").1.map(rest => "On a real page{rest}"))
       == fixes.to_lift(document, pair.0, pair.1).map(fix => advice.warning(fix.displaced))
     expect tab.texts(css(".suggestions li:has(.clean)"))
@@ -101,7 +93,7 @@ test "every fix that's shown puts the menu on top when it's clicked" {
 
 test "a double click makes one fix" {
   tab = open_tab("/")
-  tab.double_click(css(".suggestions li:first-child button"))
+  tab.double_click(first_fix)
   expect headline(tab) == ".menu covers .banner."
   tab.click("Undo")
   expect tab.is_disabled("Undo")
@@ -126,28 +118,9 @@ test "a long list of side effects is folded, and unfolding it doesn't make the f
   expect headline(tab) == ".top covers .n23."
 }
 
-const first_fix = css(".suggestions li:first-child")
-const first_button = css(".suggestions li:first-child button")
-
-fn is_first_harmless(tab: BrowserTab) -> Bool {
-  tab.count(css(".suggestions li:first-child .clean")) == 1
-}
-
-fn compare(tab: BrowserTab, first: Str, second: Str) {
-  tab.type("First element", first)
-  tab.type("Second element", second)
-}
-
-// Loads a page on which `.promo` covers `.drop`, and compares those two.
-fn load_bar(tab: BrowserTab, bar: Str, promo: Str = "position: relative; z-index: 1") {
-  load(tab, ".bar \{ {bar}; .drop \{ position: absolute; z-index: 9999 } } .promo \{ {promo} }")
-  compare(tab, ".drop", ".promo")
-  expect headline(tab) == ".promo covers .drop."
-}
-
 test "a static ancestor is raised by one click, keeps its seal, and comes back by one Undo" {
   tab = open_tab("/")
-  load_bar(tab, "opacity: .9")
+  load_hidden_drop(tab, bar_with("opacity: .9"))
   expect tab.texts(first_fix) == [
     "Set position: relative and z-index: 2 on .bar Also puts .bar over .promo. On a real page, this may move .drop.",
   ]
@@ -163,7 +136,7 @@ test "a static ancestor is raised by one click, keeps its seal, and comes back b
     "Move .bar to the end of .promo",
   ]
 
-  tab.click(first_button)
+  tab.click(first_fix)
   expect paint_order(tab) == "body .promo .bar .drop"
   expect tab.value(text_box)
     .starts_with(".bar \{\n  position: relative;\n  z-index: 2;\n  opacity: .9;\n")
@@ -175,7 +148,7 @@ test "a static ancestor is raised by one click, keeps its seal, and comes back b
 
 test "a raise has no warning if the ancestor was already the anchor" {
   tab = open_tab("/")
-  load_bar(tab, "transform: scale(1)")
+  load_hidden_drop(tab, bar_with("transform: scale(1)"))
   expect tab.texts(first_fix)
     == ["Set position: relative and z-index: 2 on .bar Also puts .bar over .promo."]
   expect not is_first_harmless(tab)
@@ -191,13 +164,13 @@ test "the shop's card is raised, and that's harmless" {
 
 test "a raise takes no notice of the numbers that static elements have" {
   tab = open_tab("/")
-  load_bar(tab, "opacity: .9; z-index: -5", promo: "opacity: .9; z-index: 50")
+  load_hidden_drop(tab, bar_with("opacity: .9; z-index: -5", promo: "opacity: .9; z-index: 50"))
   expect tab.texts(instructions)[0] == "Set position: relative and z-index: 1 on .bar"
 }
 
 test "an ancestor whose number is already enough is only given a position" {
   tab = open_tab("/")
-  load_bar(tab, "opacity: .9; z-index: 7")
+  load_hidden_drop(tab, bar_with("opacity: .9; z-index: 7"))
   expect said_of(tab, "Set position: relative on .bar").starts_with("Also puts .bar over .promo.")
   expect not tab.texts(instructions).any(text => text.contains(" and "))
 }
@@ -211,13 +184,13 @@ test "the hidden element itself may be raised" {
 
 test "a raise outbids the winner in its own group, and nothing outside it" {
   tab = open_tab("/")
-  load(
+  inside = bar_with("filter: blur(0)", promo: "position: relative; z-index: 3")
+  load_hidden_drop(
     tab,
-    `.app { isolation: isolate; .bar { filter: blur(0); .drop { position: absolute; z-index: 9 } } .promo { position: relative; z-index: 3 } } .help { position: fixed; z-index: 500 }`,
+    ".app \{ isolation: isolate; {inside} } .help \{ position: fixed; z-index: 500 }",
   )
-  compare(tab, ".drop", ".promo")
   expect tab.texts(instructions)[0] == "Set position: relative and z-index: 4 on .bar"
-  tab.click(first_button)
+  tab.click(first_fix)
   expect paint_order(tab) == "body .app .promo .bar .drop .help"
 }
 
@@ -250,11 +223,7 @@ test "a box that's shifted is named before those that it anchored, and the shop'
   compare(tab, ".tooltip", ".banner")
   expect said_of(tab, "Remove transform from .card").ends_with("this may move .tooltip.")
 
-  load(
-    tab,
-    `.bar { transform: translateX(-50%); .drop { position: absolute; z-index: 9 } } .promo { position: relative; z-index: 1 }`,
-  )
-  compare(tab, ".drop", ".promo")
+  load_hidden_drop(tab, bar_with("transform: translateX(-50%)"))
   expect said_of(tab, "Remove transform from .bar")
     == "No other overlap changes. On a real page, this may move .bar and .drop."
 }

@@ -1,7 +1,7 @@
 // Ctrl+Z is the browser's own. It mustn't garble a field that the workbench writes in too.
 import random
-import test_tabs { BrowserTab, css, open_tab, wait }
-import ./steps { bring_back, paste_over, row, text_box }
+import test_tabs { BrowserTab, open_tab, wait }
+import ./steps { bring_back, first_fix, paste_over, row, text_box }
 
 with test_tabs
 
@@ -47,7 +47,7 @@ test "the box only goes back to a text that it held, and only brings back one th
         _ = written.add(tab.value(text_box))
       }
       2 => _ = click_if_offered(tab, "Load")
-      3 => _ = click_if_offered(tab, css(".suggestions li:first-child button"))
+      3 => _ = click_if_offered(tab, first_fix)
       4 => _ = click_if_offered(tab, "Undo")
       5 => if click_if_offered(tab, bring_back) {
         expect written.has(tab.value(text_box))

@@ -1,7 +1,7 @@
 import test_tabs { BrowserTab, css, open_tab }
-import ./link
-import ./state { Setup }
-import ./steps { headline, layers, row, rows, shop_layers, shop_spots_notice, under_the_picture }
+import ./steps {
+  headline, layers, row, rows, shop_layers, shop_spots_notice, under_the_picture, visit,
+}
 import ../model/document { Document }
 import ../model/samples { own_sample, sample }
 
@@ -212,7 +212,7 @@ test "a reader's names get plain boxes, and can be compared, restyled, moved and
 }
 
 fn notices_for(tab: BrowserTab, document: Document) -> List<Text> {
-  tab.visit("/{link.query_for(Setup { document, pair: (:body, document.nodes[1].part) })}")
+  visit(tab, document, (:body, document.nodes[1].part))
   expect rows(tab) == document.parts().map(part => part.selector()).join(" ")
   under_the_picture(tab)
 }

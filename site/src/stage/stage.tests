@@ -1,17 +1,11 @@
 import test_tabs { BrowserTab, css, open_tab, wait }
 import ../model/part { shop_parts }
 import ./pictures { drawn, labeled }
-import ../bench/link
-import ../bench/state { Setup }
-import ../bench/steps { compared, deepest, load, paint_order, row }
+import ../bench/steps { compared, deepest, load, paint_order, row, visit }
 import ../model/paint
 import ../model/samples { sample }
 
 with test_tabs
-
-fn visit(tab: BrowserTab, document: Document) {
-  tab.visit("/{link.query_for(Setup { document, pair: (:menu, :banner) })}")
-}
 
 // Each layer's pane is higher on the screen than the one that's drawn before it.
 fn rises(tab: BrowserTab, scope: Str) -> Bool {
@@ -41,7 +35,7 @@ test "random pages are drawn, stacked, labeled, described and listed in paint or
   tab.set_reduced_motion(true)
   for seed in 100..112 {
     document = sample(u32(seed))
-    visit(tab, document)
+    visit(tab, document, (:menu, :banner))
     wait(100ms)
     parts = paint.order(document).map(at => document.nodes[at].part)
     names = parts.map(part => part.name())

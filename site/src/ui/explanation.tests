@@ -1,4 +1,5 @@
 import test_tabs { BrowserTab, css, open_tab }
+import ../bench/steps { compare }
 
 with test_tabs
 
@@ -23,8 +24,7 @@ test "the two lines of ancestors run together, and part at the rivals" {
     (".nav", ".chat", "body .main .nav [.menu] (.chat)", "body .main [.nav]"),
     ("body", ".banner", "body [.main] (.banner)", "[body]"),
   ] {
-    tab.type("First element", first)
-    tab.type("Second element", second)
+    compare(tab, first, second)
     expect (line(tab, "On top"), line(tab, "Underneath")) == (on_top, underneath)
     expect tab.count(css("#workbench .trail.won[aria-label='On top']")) == 1
     expect tab.count(css("#workbench .trail.won")) == 1
