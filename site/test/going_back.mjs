@@ -3,28 +3,12 @@
 // left, which it never does in a page test.
 import assert from "node:assert/strict";
 import { withChromium } from "./chromium.mjs";
+import { oneOf } from "./random.mjs";
+import { barWith, click, load, openBox, setFragment } from "./steps.mjs";
 
 const link = "?page=0.body+1.menu+1.banner&compare=menu.banner";
-const barPage = ".bar { opacity: .9; display: flex; .drop { position: absolute; z-index: 9999 } } .promo { position: relative; z-index: 1 }";
 
-// These four run in the page.
-async function load(find, text) {
-  document.querySelector(".tools [aria-expanded=false]")?.click();
-  const box = await find(".own-page textarea");
-  box.value = text;
-  box.dispatchEvent(new Event("input", { bubbles: true }));
-  box.form.requestSubmit();
-}
-
-async function click(find, selector) {
-  (await find(selector)).click();
-}
-
-function setFragment(_, fragment) {
-  location.hash = fragment;
-}
-
-// It first lets the page finish what it's doing.
+// This runs in the page. It first lets the page finish what it's doing.
 async function onTheBench(find) {
   await find(".paint-order");
   for (let frame = 0; frame < 3; frame++) await new Promise(requestAnimationFrame);
@@ -62,22 +46,19 @@ async function reload(tab) {
 }
 
 const steps = {
-  "load": (tab) => tab.run(load, barPage),
+  "load": (tab) => openBox(tab).then(() => load(tab, barWith("opacity: .9; display: flex"))),
   "link": (tab) => tab.visit(link),
-  "link after #": (tab) => tab.run(setFragment, "?page=0.body+1.card+1.chat&compare=card.chat"),
+  "link after #": (tab) => setFragment(tab, "?page=0.body+1.card+1.chat&compare=card.chat"),
   "damaged link": (tab) => tab.visit("?page=0.body+2.menu"),
-  "damaged link after #": (tab) => tab.run(setFragment, "?page=0.body+2.menu"),
-  "skip": (tab) => tab.run(click, "a[href$='#workbench']"),
-  "pick": (tab) => tab.run(click, ".paint-order li:nth-child(2) button"),
-  "tick": (tab) => tab.run(click, ".effects input"),
-  "undo": (tab) => tab.run(click, ".tools button"),
+  "damaged link after #": (tab) => setFragment(tab, "?page=0.body+2.menu"),
+  "skip": (tab) => click(tab, "a[href$='#workbench']"),
+  "pick": (tab) => click(tab, ".paint-order li:nth-child(2) button"),
+  "tick": (tab) => click(tab, ".effects input"),
+  "undo": (tab) => click(tab, ".tools button"),
   "back": (tab) => travel(tab, -1),
   "forward": (tab) => travel(tab, 1),
   "reload": reload,
 };
-
-let seed = 1;
-const oneOf = (choices) => choices[(seed = seed * 48271 % 2147483647) % choices.length];
 
 // A walk is likeliest to go wrong if it has a link in it, and ends with a move.
 const randomWalk = () => [

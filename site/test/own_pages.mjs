@@ -2,10 +2,8 @@
 // A loaded page stacks as Chromium stacks the very same text, and nothing in it is fetched.
 import assert from "node:assert/strict";
 import { requested, withChromium } from "./chromium.mjs";
-
-let seed = 1;
-const below = (limit) => (seed = seed * 48271 % 2147483647) % limit;
-const oneOf = (choices) => choices[below(choices.length)];
+import { below, oneOf } from "./random.mjs";
+import { barWith, load, openBox, setFragment } from "./steps.mjs";
 
 // None of these moves a box off the point that's tried.
 const effects = {
@@ -70,14 +68,8 @@ function willChangeLists() {
     .concat(Array.from({ length: 60 }, randomList), "rotate,", ",rotate");
 }
 
-// This runs in the page. For each text, it gives the workbench's order and then Chromium's.
-async function stackBothWays(find, texts) {
-  (await find(".tools [aria-expanded]")).click();
-  const box = await find(".own-page textarea");
-  const host = document.body.appendChild(document.createElement("div"));
-  host.style.cssText = "position: fixed; top: 0; left: 0";
-  const root = host.attachShadow({ mode: "open" });
-
+// This runs in the page, once the text has been loaded. It gives the workbench's order and then Chromium's.
+async function stackBothWays(_, text) {
   function build(parent, rules) {
     for (const rule of [...rules].filter((rule) => rule.selectorText)) {
       const [, sign, name] = rule.selectorText.match(/^(?:& )?([.#]?)(.*)$/);
@@ -89,38 +81,23 @@ async function stackBothWays(find, texts) {
     }
   }
 
-  const answers = [];
-  for (const text of texts) {
-    box.value = text;
-    box.dispatchEvent(new Event("input", { bubbles: true }));
-    box.form.requestSubmit();
-    await new Promise(requestAnimationFrame);
-    const shown = [...document.querySelectorAll(".paint-order button, .own-page [role=alert]")];
+  await new Promise(requestAnimationFrame);
+  const shown = [...document.querySelectorAll(".paint-order button, .own-page [role=alert]")];
 
-    const sheet = new CSSStyleSheet();
-    sheet.replaceSync(text);
-    root.adoptedStyleSheets = [sheet];
-    root.replaceChildren();
-    build(root, sheet.cssRules);
-    const real = root.elementsFromPoint(4, 4).flatMap((hit) => hit.dataset.selector ?? []).reverse();
-    answers.push([shown.map((each) => each.textContent), ["body", ...real]]);
-  }
-
-  return answers;
+  const host = document.body.appendChild(document.createElement("div"));
+  host.style.cssText = "position: fixed; top: 0; left: 0";
+  const root = host.attachShadow({ mode: "open" });
+  const sheet = new CSSStyleSheet();
+  sheet.replaceSync(text);
+  root.adoptedStyleSheets = [sheet];
+  build(root, sheet.cssRules);
+  const real = root.elementsFromPoint(4, 4).flatMap((hit) => hit.dataset.selector ?? []).reverse();
+  host.remove();
+  return [shown.map((each) => each.textContent), ["body", ...real]];
 }
 
-// So does this. It loads a text or else follows a link in the same tab, and has the browser check.
-async function check(find, text, fragment) {
-  (await find(".tools [aria-expanded]")).click();
-  const box = await find(".own-page textarea");
-  if (fragment) {
-    location.hash = fragment;
-  } else {
-    box.value = text;
-    box.dispatchEvent(new Event("input", { bubbles: true }));
-    box.form.requestSubmit();
-  }
-
+// So does this. It waits for the bar page, and has the browser check it.
+async function check(find) {
   await find("#workbench .label.part-class-drop");
   (await find(".second-opinion button")).click();
   await find(".second-opinion .success");
@@ -128,8 +105,14 @@ async function check(find, text, fragment) {
   return [document.querySelector("#workbench .reasons").textContent, Object.values(sessionStorage)];
 }
 
-await withChromium(async (inTab) => {
-  const barWith = (style) => `.bar { ${style}; .drop { position: absolute; z-index: 9 } } .promo { position: relative; z-index: 1 }`;
+await withChromium(async (_, openTab) => {
+  // Brings a page to the workbench of a new tab, with its box open, and checks it there.
+  async function checkAfter(bring, text) {
+    const tab = await openTab("");
+    await openBox(tab);
+    await bring(tab, text);
+    return tab.run(check).finally(tab.close);
+  }
 
   // A random page seldom hangs on one value, so each is tried by itself too.
   const texts = Object.entries(choices)
@@ -141,8 +124,16 @@ await withChromium(async (inTab) => {
     texts.push(barWith(`will-change: ${list}`), barWith(`will-change: filter; will-change: ${list}`));
   }
 
-  const answers = await inTab("", stackBothWays, texts);
-  assert.deepEqual(texts.filter((_, at) => `${answers[at][0]}` !== `${answers[at][1]}`), []);
+  const tab = await openTab(""), misread = [];
+  await openBox(tab);
+  for (const text of texts) {
+    await load(tab, text);
+    const [shown, real] = await tab.run(stackBothWays, text);
+    if (`${shown}` !== `${real}`) misread.push(text);
+  }
+
+  await tab.close();
+  assert.deepEqual(misread, []);
 
   for (const style of [
     `mask-image: url("a;b}&+ <b>.png")`,
@@ -150,8 +141,8 @@ await withChromium(async (inTab) => {
     `clip-path: url("/secret.png#<img src=secret.png>")`,
     `mask-image: url(data:image/png;base64,${"AB+/".repeat(25_000)})`,
   ]) {
-    const [reasons, stored] = await inTab("", check, barWith(style), "");
-    const [linked] = await inTab("", check, "", stored.find((value) => value.startsWith("?page=")));
+    const [reasons, stored] = await checkAfter(load, barWith(style));
+    const [linked] = await checkAfter(setFragment, stored.find((value) => value.startsWith("?page=")));
     assert.ok(reasons.includes(`by ${style},`) && linked === reasons, style.slice(0, 50));
   }
 
