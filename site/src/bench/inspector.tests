@@ -1,8 +1,44 @@
 import random
 import test_tabs { BrowserTab, css, open_blank_tab, open_tab, wait }
-import ./steps { headline, row, rows }
+import ./steps { headline, layers, row, rows, shop_layers }
 
 with test_tabs
+
+test "a typed number is one step of Undo, and so is the next" {
+  tab = open_tab("/")
+  tab.type("z-index", "125")
+  tab.click(row("chat"))
+  expect tab.value("z-index") == "50"
+  tab.type("z-index", "-1")
+  expect layers(tab) == "body chat main glow card tooltip banner sticker header nav menu"
+
+  tab.click("Undo")
+  expect tab.value("z-index") == "50"
+  tab.click("Undo")
+  expect layers(tab) == shop_layers and tab.is_disabled("Undo")
+}
+
+test "what isn't a z-index is refused, and doesn't follow the selection" {
+  tab = open_tab("/")
+  tab.click(row("banner"))
+  for text in ["top", "1.5", "2147483648.5"] {
+    tab.paste("z-index", text)
+    expect tab.is_visible(css(".inspector [role=alert]"))
+    tab.click(row("nav"))
+    expect tab.value("z-index") == "" and not tab.is_visible(css(".inspector [role=alert]"))
+    tab.click(row("banner"))
+  }
+
+  expect tab.value("z-index") == "1" and tab.is_disabled("Undo")
+}
+
+test "a static element's z-index is kept, and said to be ignored" {
+  tab = open_tab("/")
+  tab.click(row("banner"))
+  tab.type("position", "static")
+  expect tab.is_visible("It’s ignored while the position is static.")
+  expect layers(tab) == "body main banner header nav menu glow card tooltip sticker chat"
+}
 
 test "a number that's refused as it's typed leaves none of its digits on the page" {
   tab = open_tab("/")
@@ -201,17 +237,4 @@ test "each ticked effect shows its value" {
   tab.click("opacity")
   tab.click("backdrop-filter")
   expect tab.texts(values) == ["0.99", "0deg"]
-}
-
-test "Ctrl+Z after Undo doesn't join a deleted number to the one that came back" {
-  tab = open_tab("/")
-
-  // The box moves the test to Chromium, where Ctrl+Z is the browser's own.
-  tab.click("Use my own page")
-  tab.click(row("chat"))
-  tab.press_in("z-index", "ctrl+a")
-  tab.press("backspace")
-  tab.click("Undo")
-  tab.press("ctrl+z")
-  expect tab.value("z-index") == "50" and tab.is_disabled("Undo")
 }

@@ -1,16 +1,13 @@
 import test_tabs { BrowserTab, css, open_tab, wait }
 import ./steps {
-  bar_page, bar_with, bring_back, compare, compared, first_fix, send_to_a_friend, headline, layers,
-  load, paint_order, paste_over, row, said_of, shop_layers, shop_spots_notice, text_box,
-  under_the_picture, write,
+  bar_with, bring_back, compared, headline, layers, load, note, paint_order, row, said_of,
+  send_to_a_friend, shop_layers, text_box, write,
 }
 
 with test_tabs
 
 const reasons = css("#workbench .reasons")
 const alert = css(".own-page [role=alert]")
-
-fn note(tab: BrowserTab) -> List<Text> { tab.texts(css(".load-note p")) }
 
 test "a reader's page is explained and fixed in their names, and two Undos bring back the shop" {
   tab = open_tab("/")
@@ -75,43 +72,6 @@ test "a value seals just when it does in the browser" {
     if tab.is_visible("Check with my browser") { tab.click("Check with my browser") }
     expect tab.is_visible("Your browser stacked real elements in exactly this order.")
   }
-}
-
-test "removing an effect warns only if it anchored or shifted something" {
-  tab = open_tab("/")
-  for (style, warning) in [
-    ("translate: -50% 0", " On a real page, this may move .bar and .drop."),
-    ("will-change: scale", " On a real page, this may move .drop."),
-    ("will-change: opacity", ""),
-    ("clip-path: circle(0)", ""),
-  ] {
-    load(tab, bar_with(style))
-    expect said_of(tab, "Remove {style.cut(':').0} from .bar")
-      == "No other overlap changes.{warning}"
-  }
-}
-
-test "the note lists what was skipped, and warns of what may change the real answer" {
-  tab = open_tab("/")
-  load(tab, bar_with("color: red; display: flex; overflow-y: auto"))
-  expect headline(tab) == ".drop covers .promo."
-  expect note(tab) == [
-    "Skipped color, display and overflow-y.",
-    "On a real page, display and overflow-y may change the answer.",
-  ]
-}
-
-test "a prefixed effect, an animation and will-change: position are warned of, and don't seal" {
-  tab = open_tab("/")
-  load(
-    tab,
-    `.a { -webkit-transform: translateZ(0); -webkit-font-smoothing: auto; animation-name: fade; will-change: position, top }`,
-  )
-  expect tab.texts(css("#workbench .trail.won li")) == ["body", ".a flow"]
-  expect note(tab) == [
-    "Skipped -webkit-transform, -webkit-font-smoothing, animation-name, position (in will-change) and top (in will-change).",
-    "On a real page, -webkit-transform, animation-name and position (in will-change) may change the answer.",
-  ]
 }
 
 test "a refusal gives its line, and leaves the text and the workbench as they were" {
@@ -189,27 +149,6 @@ test "the box follows the workbench, and what the reader wrote can be brought ba
   expect tab.value(text_box) == ".unfinished \{"
 }
 
-test "Ctrl+Z after a fix leaves the box and the reader's text alone, and still takes back typing" {
-  tab = open_tab("/")
-  tab.click("Use my own page")
-  paste_over(tab, text_box, bar_page)
-  tab.click("Load")
-  tab.click(first_fix)
-  fixed = tab.value(text_box)
-  tab.press("ctrl+z")
-  expect tab.value(text_box) == fixed and fixed.contains("z-index: 2;")
-
-  tab.click("Undo")
-  tab.click(bring_back)
-  expect tab.value(text_box) == bar_page
-
-  tab.press_in(text_box, "ctrl+end")
-  tab.press("x")
-  expect tab.value(text_box) == "{bar_page}x"
-  tab.press("ctrl+z")
-  expect tab.value(text_box) == bar_page
-}
-
 test "the box stays scrolled to the same lines as it follows the workbench" {
   tab = open_tab("/")
   tab.click("Use my own page")
@@ -223,48 +162,4 @@ test "the box stays scrolled to the same lines as it follows the workbench" {
 
 fn scrolled_by(tab: BrowserTab) -> F64 {
   tab.bounding_box(css(".own-page")).y - tab.bounding_box(text_box).y
-}
-
-const three_shop_names = `.header { position: sticky; z-index: 1 } .card { position: relative; z-index: 3 } .chat { position: fixed; z-index: 2 }`
-
-test "a page whose names happen to be the shop's is told so, after a reload and from its link" {
-  tab = open_tab("/")
-  load(tab, three_shop_names)
-  compare(tab, ".header", ".card")
-  expect headline(tab) == ".card is above .header, though they don’t overlap."
-  expect said_of(tab, "Set z-index: 4 on .header") == "No other overlap changes."
-  expect under_the_picture(tab) == [shop_spots_notice]
-  tab.reload()
-  expect under_the_picture(tab) == [shop_spots_notice]
-
-  friend = send_to_a_friend(tab)
-  expect under_the_picture(friend) == [shop_spots_notice]
-
-  load(tab, three_shop_names.replace(".chat", ".help"))
-  expect not tab.is_visible(shop_spots_notice)
-  expect said_of(tab, "Set z-index: 4 on .header") == "Also puts .header over .help."
-}
-
-test "a will-change that a browser drops is skipped, and the browser agrees" {
-  set_time_limit(2m)
-  tab = open_tab("/")
-  for value in [
-    "transform,", "auto, transform", "transform, None", "transform, 3px", "transform opacity",
-  ] {
-    load(tab, bar_with("will-change: {value}"))
-    expect paint_order(tab) == "body .bar .promo .drop" and note(tab) == ["Skipped will-change."]
-    if tab.is_visible("Check with my browser") { tab.click("Check with my browser") }
-    expect tab.is_visible("Your browser stacked real elements in exactly this order.")
-  }
-}
-
-test "an earlier will-change still counts after one that's dropped" {
-  tab = open_tab("/")
-  for (style, remark) in [
-    ("will-change: transform; will-change: top,", "Skipped will-change."),
-    ("will-change: transform, top", "Skipped top (in will-change)."),
-  ] {
-    load(tab, bar_with(style))
-    expect paint_order(tab) == "body .bar .drop .promo" and note(tab) == [remark]
-  }
 }

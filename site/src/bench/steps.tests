@@ -114,7 +114,5 @@ pub fn deepest(stem: Str, z_index: Int = 1) -> Text {
     + "\n.top \{ {style} }"
 }
 
-// What's said of where the boxes lie.
-pub fn under_the_picture(tab: BrowserTab) -> List<Text> { tab.texts(css(".viewing .stage ~ *")) }
-
-pub const shop_spots_notice = "These names are all the shop's, so the boxes take the shop's spots, and only overlaps there count. Rename one to make them all overlap."
+// The lines of the note on a loaded page.
+pub fn note(tab: BrowserTab) -> List<Text> { tab.texts(css(".load-note p")) }

@@ -1,7 +1,7 @@
 // Ctrl+Z is the browser's own. It mustn't garble a field that the workbench writes in too.
 import random
 import test_tabs { BrowserTab, open_tab, wait }
-import ./steps { bring_back, first_fix, paste_over, row, text_box }
+import ./steps { bar_page, bring_back, first_fix, paste_over, row, text_box }
 
 with test_tabs
 
@@ -11,6 +11,36 @@ fn open_with_box() -> BrowserTab {
   tab.click("Use my own page")
   tab.click(row("chat"))
   tab
+}
+
+test "Ctrl+Z after a fix leaves the box and the reader's text alone, and still takes back typing" {
+  tab = open_tab("/")
+  tab.click("Use my own page")
+  paste_over(tab, text_box, bar_page)
+  tab.click("Load")
+  tab.click(first_fix)
+  fixed = tab.value(text_box)
+  tab.press("ctrl+z")
+  expect tab.value(text_box) == fixed and fixed.contains("z-index: 2;")
+
+  tab.click("Undo")
+  tab.click(bring_back)
+  expect tab.value(text_box) == bar_page
+
+  tab.press_in(text_box, "ctrl+end")
+  tab.press("x")
+  expect tab.value(text_box) == "{bar_page}x"
+  tab.press("ctrl+z")
+  expect tab.value(text_box) == bar_page
+}
+
+test "Ctrl+Z after Undo doesn't join a deleted number to the one that came back" {
+  tab = open_with_box()
+  tab.press_in("z-index", "ctrl+a")
+  tab.press("backspace")
+  tab.click("Undo")
+  tab.press("ctrl+z")
+  expect tab.value("z-index") == "50" and tab.is_disabled("Undo")
 }
 
 fn click_if_offered(tab: BrowserTab, target: Str) -> Bool {

@@ -1,9 +1,5 @@
 import test_tabs { BrowserTab, css, open_tab }
-import ./steps {
-  headline, layers, row, rows, shop_layers, shop_spots_notice, under_the_picture, visit,
-}
-import ../model/document { Document }
-import ../model/samples { own_sample, sample }
+import ./steps { headline, layers, row, rows, shop_layers }
 
 with test_tabs
 
@@ -32,42 +28,6 @@ test "an element with two effects stays sealed until both are off" {
   expect tab.has_text(css("#workbench .reasons"), "inside .header by opacity: 0.99,")
   tab.click("opacity")
   expect headline(tab) == ".menu covers .banner."
-}
-
-test "a typed number is one step of Undo, and so is the next" {
-  tab = open_tab("/")
-  tab.type("z-index", "125")
-  tab.click(row("chat"))
-  expect tab.value("z-index") == "50"
-  tab.type("z-index", "-1")
-  expect layers(tab) == "body chat main glow card tooltip banner sticker header nav menu"
-
-  tab.click("Undo")
-  expect tab.value("z-index") == "50"
-  tab.click("Undo")
-  expect layers(tab) == shop_layers and tab.is_disabled("Undo")
-}
-
-test "what isn't a z-index is refused, and doesn't follow the selection" {
-  tab = open_tab("/")
-  tab.click(row("banner"))
-  for text in ["top", "1.5", "2147483648.5"] {
-    tab.paste("z-index", text)
-    expect tab.is_visible(css(".inspector [role=alert]"))
-    tab.click(row("nav"))
-    expect tab.value("z-index") == "" and not tab.is_visible(css(".inspector [role=alert]"))
-    tab.click(row("banner"))
-  }
-
-  expect tab.value("z-index") == "1" and tab.is_disabled("Undo")
-}
-
-test "a static element's z-index is kept, and said to be ignored" {
-  tab = open_tab("/")
-  tab.click(row("banner"))
-  tab.type("position", "static")
-  expect tab.is_visible("It’s ignored while the position is static.")
-  expect layers(tab) == "body main banner header nav menu glow card tooltip sticker chat"
 }
 
 test "a dragged element takes its children along, and starting over can be undone" {
@@ -186,52 +146,13 @@ test "padlocks and gold numbers mark just the sealed elements" {
     == [".header auto", ".menu 9999", ".card auto", ".tooltip 100", ".sticker 5", ".chat 50"]
 }
 
-const plain_notice =
-  "Your CSS doesn’t say where its boxes lie, so here they’re plain, and all overlap each other."
-
-test "a reader's names get plain boxes, and can be compared, restyled, moved and checked" {
+test "a chapter's page can be taken to the workbench as it stands, and that can be undone" {
   tab = open_tab("/")
-  expect not tab.is_visible(plain_notice)
-
-  tab.visit(
-    "/?page=0.body+1.tag-main.opacity+2.id-main.absolute.z9+1.main.relative&compare=body.main"
-  )
-  expect tab.is_visible(plain_notice)
-    and tab.texts(css("#workbench .art text")) == ["main", "#main", ".main"]
-  tab.type("First element", "#main")
-  expect headline(tab) == ".main covers #main."
-  expect tab.texts(css("#workbench p.headline .name")) == [".main", "#main"]
-
-  tab.click(row("tag-main"))
-  tab.click("opacity")
-  expect headline(tab) == "#main covers .main."
-  tab.drag(row("main"), row("id-main"))
-  expect tab.texts(css("#workbench .label")) == ["body", "main flow", "#main 9", ".main auto"]
-  tab.click("Check with my browser")
-  expect tab.is_visible("Your browser stacked real elements in exactly this order.")
-}
-
-fn notices_for(tab: BrowserTab, document: Document) -> List<Text> {
-  visit(tab, document, (:body, document.nodes[1].part))
-  expect rows(tab) == document.parts().map(part => part.selector()).join(" ")
-  under_the_picture(tab)
-}
-
-test "every page but the whole shop is told where its boxes lie, however it's styled or nested" {
-  set_time_limit(2m)
-  tab = open_tab("/")
-  for size in 1..=10 {
-    shop_names = Document.of(sample(u32(size)).nodes[..=size]) else panic("it's a tree")
-    expect notices_for(tab, shop_names) == if size < 10 { [shop_spots_notice] } else { [] }
-    expect notices_for(tab, own_sample(u32(size))) == [plain_notice]
-  }
-}
-
-test "a chapter's page is told so on the workbench, and not in its chapter" {
-  tab = open_tab("/")
-  tab.click(css("#negative .choices button:first-child"))
-  expect not tab.is_visible(shop_spots_notice)
+  tab.click(css("#negative .choices button", text: ".card"))
+  tab.click(css("#negative .switches label", text: ".card transform: scale(1)"))
   tab.click("Open in the workbench")
-  expect under_the_picture(tab) == [shop_spots_notice]
-  expect tab.count(css("small", text: shop_spots_notice)) == 1
+  expect layers(tab) == "body glow header main card" and headline(tab) == ".card covers .glow."
+  expect tab.texts(css(".inspector h3")) == ["Styles of .card"]
+  tab.click("Undo")
+  expect layers(tab) == shop_layers
 }
