@@ -1,7 +1,25 @@
 import test_tabs { BrowserTab, css, open_tab }
-import ./steps { first_fix, headline, layers, row, shop_layers }
+import ./steps { bar_page, first_fix, headline, layers, load, paint_order, row, shop_layers }
 
 with test_tabs
+
+const damage_notice = "That link is damaged, so the workbench hasn’t changed."
+
+test "a link opens with its parameters in any order and among others, and one after the # wins" {
+  tab = open_tab("/?compare=menu.banner&page=0.body%201.menu.opacity+1.banner&utm_source=mail")
+  expect paint_order(tab) == "body .banner .menu"
+  tab.visit(
+    "/?page=0.body+1.menu+1.banner&compare=menu.banner#?page=0.body+1.card+1.chat&compare=card.chat"
+  )
+  expect paint_order(tab) == "body .card .chat"
+}
+
+test "a damaged link leaves the page that the tab had" {
+  tab = open_tab("/")
+  load(tab, bar_page)
+  tab.visit("/?page=0.body+2.menu")
+  expect tab.is_visible(damage_notice) and paint_order(tab) == "body .bar .drop .promo"
+}
 
 test "a damaged link says so, and leaves the usual page" {
   query = each(
@@ -11,7 +29,7 @@ test "a damaged link says so, and leaves the usual page" {
     "page=0.body+1.menu",
   )
   tab = open_tab("/?{query}")
-  expect tab.is_visible("That link is damaged, so the workbench hasn’t changed.")
+  expect tab.is_visible(damage_notice)
   expect layers(tab) == shop_layers
 }
 

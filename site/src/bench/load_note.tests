@@ -1,6 +1,6 @@
 // The note on what a load skipped. words/loading.stet tests which names are warned of.
 import test_tabs { css, open_tab }
-import ./steps { bar_with, headline, load, note, paint_order }
+import ./steps { bar_page, bar_with, headline, load, note, paint_order }
 
 with test_tabs
 
@@ -11,6 +11,28 @@ test "the note lists what was skipped, and warns of what may change the real ans
   expect note(tab) == [
     "Skipped color, display and overflow-y.",
     "On a real page, display and overflow-y may change the answer.",
+  ]
+}
+
+test "the note goes with its page at Start over, and comes back with it at Undo" {
+  tab = open_tab("/")
+  load(tab, bar_page)
+  tab.click("Start over")
+  expect note(tab).is_empty()
+  tab.click("Undo")
+  expect note(tab) == ["Skipped display.", "On a real page, display may change the answer."]
+}
+
+test "a name is listed once as a property and once in a will-change, and the warning comes last" {
+  tab = open_tab("/")
+  load(
+    tab,
+    `.a { top: 0; will-change: top, display; display: flex; will-change: top, } .b { will-change: TOP; z-index: 99999999999 }`,
+  )
+  expect note(tab) == [
+    "Skipped top, top (in will-change), display (in will-change), display and will-change.",
+    "A browser caps the z-index of .b at 2147483647.",
+    "On a real page, display (in will-change) and display may change the answer.",
   ]
 }
 

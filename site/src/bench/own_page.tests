@@ -1,7 +1,7 @@
 import test_tabs { BrowserTab, css, open_tab, wait }
 import ./steps {
-  bar_with, bring_back, compared, headline, layers, load, note, paint_order, row, said_of,
-  send_to_a_friend, shop_layers, text_box, write,
+  bar_page, bar_with, bring_back, compare, compared, first_fix, headline, layers, load, note,
+  paint_order, row, said_of, send_to_a_friend, shop_layers, text_box, write,
 }
 
 with test_tabs
@@ -147,6 +147,43 @@ test "the box follows the workbench, and what the reader wrote can be brought ba
   expect tab.value(text_box).starts_with(".header \{")
   tab.click(bring_back)
   expect tab.value(text_box) == ".unfinished \{"
+}
+
+test "bringing a text back sets aside the one that was in the box, and loads neither" {
+  tab = open_tab("/")
+  load(tab, bar_page)
+  tab.click(first_fix)
+  write(tab, ".draft \{")
+  for text in [bar_page, ".draft \{", bar_page] {
+    tab.click(bring_back)
+    expect tab.value(text_box) == text and paint_order(tab) == "body .promo .bar .drop"
+  }
+}
+
+test "a refusal goes when the box follows the workbench, and doesn't come back with its text" {
+  tab = open_tab("/")
+  tab.click("Use my own page")
+  shop_text = tab.value(text_box)
+  load(tab, ".a \{")
+  expect tab.texts(alert) == ["Line 1: This “\{” is never closed."]
+
+  tab.click("opacity")
+  expect tab.count(alert) == 0
+  expect tab.value(text_box)
+    == shop_text.replace("  backdrop-filter", "  opacity: 0.99;\n  backdrop-filter")
+  tab.click(bring_back)
+  expect tab.value(text_box) == ".a \{" and tab.count(alert) == 0 and not tab.is_visible(bring_back)
+}
+
+test "a loaded text stays as it was written, and is said to be loaded until it's edited" {
+  tab = open_tab("/")
+  load(tab, bar_page)
+  compare(tab, ".bar", ".promo")
+  expect tab.value(text_box) == bar_page and tab.is_visible("Loaded.")
+
+  tab.press_in(text_box, "ctrl+end")
+  tab.press("space")
+  expect tab.value(text_box) == "{bar_page} " and not tab.is_visible("Loaded.")
 }
 
 test "the box stays scrolled to the same lines as it follows the workbench" {

@@ -55,6 +55,19 @@ test "the body can't be lifted" {
   expect tab.count(instructions) == 0 and tab.is_visible("Nothing can go under the page itself.")
 }
 
+test "six side effects are listed, and seven are folded" {
+  tab = open_tab("/")
+  for (last, said) in [
+    (7, "Also puts .a over .n1, .n2, .n3, .n4, .n5 and .n6."),
+    (8, "7 side effects"),
+  ] {
+    names = [".a"] + List.filled_by(last, at => ".n{at + 1}")
+    load(tab, names.map(name => "{name} \{ position: relative }").join(" "))
+    compare(tab, ".a", ".n{last}")
+    expect tab.texts(css(".suggestions li"))[0] == "Set z-index: 1 on .a {said}"
+  }
+}
+
 test "a long list of side effects is folded, and unfolding it doesn't make the fix" {
   set_time_limit(2m)
   tab = open_tab("/")

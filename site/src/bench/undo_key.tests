@@ -43,6 +43,17 @@ test "Ctrl+Z after Undo doesn't join a deleted number to the one that came back"
   expect tab.value("z-index") == "50" and tab.is_disabled("Undo")
 }
 
+test "the z-index field is rewritten as it's left, and doesn't take the focus back" {
+  tab = open_with_box()
+  tab.click(row("header"))
+  tab.type("z-index", "007")
+  tab.press("tab")
+  expect tab.value("z-index") == "7" and tab.is_focused("opacity")
+  tab.type("z-index", "008")
+  tab.press("shift+tab")
+  expect tab.value("z-index") == "8" and tab.is_focused("position")
+}
+
 fn click_if_offered(tab: BrowserTab, target: Str) -> Bool {
   if tab.count(target) == 0 or tab.is_disabled(target) { return false }
   wait(1s)  // A quicker click could be taken for half of a double one.

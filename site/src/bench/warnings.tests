@@ -1,8 +1,8 @@
 // A fix warns of what it may move on a real page. model/placement.tests has the rule's own cases.
 import test_tabs { css, open_tab }
 import ./steps {
-  bar_with, compare, first_fix, is_first_harmless, load, load_hidden_drop, said_of, show_every_fix,
-  visit,
+  bar_with, compare, first_fix, is_first_harmless, load, load_hidden_drop, row, said_of, text_box,
+  show_every_fix, visit,
 }
 import ../model/fixes
 import ../model/notation { literal }
@@ -94,6 +94,20 @@ test "a box that's shifted is named before those that it anchored, and the shop'
   load_hidden_drop(tab, bar_with("transform: translateX(-50%)"))
   expect said_of(tab, "Remove transform from .bar")
     == "No other overlap changes. On a real page, this may move .bar and .drop."
+}
+
+test "an effect that's ticked again has the usual value, so its own box is no longer named" {
+  tab = open_tab("/")
+  load_hidden_drop(tab, bar_with("scale: 2", drop: "position: fixed; z-index: 9"))
+  expect said_of(tab, "Remove scale from .bar")
+    == "No other overlap changes. On a real page, this may move .bar and .drop."
+
+  tab.click(row("class-bar"))
+  tab.click("scale")
+  tab.click("scale")
+  expect tab.value(text_box).starts_with(".bar \{\n  scale: 1;\n")
+  expect said_of(tab, "Remove scale from .bar")
+    == "No other overlap changes. On a real page, this may move .drop."
 }
 
 test "each fix is drawn with its warning, and looks harmless only if it has nothing to own up to" {
