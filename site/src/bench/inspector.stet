@@ -1,5 +1,6 @@
 // The styles of one element, to edit.
 import ./state
+import ./undo_key { FieldText }
 import ../model/document { Change }
 import ../model/part { Part }
 import ../model/style { Effect, Position, Style }
@@ -45,31 +46,32 @@ view ZIndexField(part: Part, style: Style) {
   live entry = typed.read(state.typed_text else "")
   live is_invalid = @entry is none
   live shown = state.typed_text else (if style.z_index is some(z_index) { "{z_index}" } else { "" })
-  var rewrites = 0
+  var field = FieldText(@shown)
+
+  // A rewrite replaces the field, and the new one takes the focus only if the old one had it. It
+  // may have, since a finger's drag or a button can change the page and leave the focus here.
   var has_focus = false
 
-  // Each text that wasn't typed gets a new field, or Ctrl+Z would take an old edit back in it.
-  task count_rewrites {
-    loop {
-      seen = copy @shown
-      await until @shown != seen
-      if state.typed_text is none { @rewrites += 1 }
-    }
+  task follow {
+    restart on @shown
+
+    if @field.text != @shown { @field.rewrite(@shown) }
   }
 
   fn enter(text: Str) {
+    @field.text = text
     state.type(text, typed.read(text).map(valid => Change.set_z_index(part, valid.z_index())))
   }
 
   <label>
     "z-index"
     <input
-      key={@rewrites}
+      key={@field.rewrites}
       autofocus={@has_focus}
       placeholder="auto"
       autocomplete="off"
       aria-invalid={@is_invalid}
-      value={@shown}
+      value={@field.text}
       on.input={enter(value)}
       on.focus={@has_focus = true}
       on.blur={

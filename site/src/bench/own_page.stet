@@ -2,6 +2,7 @@
 import browser
 import extra/code_view
 import ./state
+import ./undo_key { FieldText }
 import ../css/sheet
 import ../css/tokens { Refusal }
 import ../words/listing
@@ -10,9 +11,8 @@ live listed = listing.of(state.document, state.document.parts())
 
 // It's drawn even while it's closed, so that it keeps what the reader wrote.
 pub view OwnPage(is_open: Bool) {
-  var text = @listed
+  var field = FieldText(@listed)
   var refusal: Refusal? = none
-  var rewrites = 0
 
   // What was last put in the box for the reader, and the listing of what they last loaded from it.
   var given = @listed
@@ -25,27 +25,26 @@ pub view OwnPage(is_open: Bool) {
     restart on @listed, is_open
 
     if is_open and @loaded == @listed { return }
-    if @text != @given { @set_aside = @text }
+    if @field.text != @given { @set_aside = @field.text }
     rewrite(@listed)
     @given = @listed
   }
 
   fn bring_back() {
     older = @set_aside.take() else return
-    if @text != @given { @set_aside = @text }
+    if @field.text != @given { @set_aside = @field.text }
     rewrite(older)
   }
 
   fn rewrite(next: Str) {
-    @text = next
-    @rewrites += 1
+    @field.rewrite(next)
     @loaded = none
     @refusal = none
   }
 
   fn load() {
     @loaded = none
-    page = sheet.read(@text) catch reason {
+    page = sheet.read(@field.text) catch reason {
       @refusal = reason
       return
     }
@@ -60,7 +59,7 @@ pub view OwnPage(is_open: Bool) {
       <p class="muted">
         "Write a rule for each element, nested and ordered as your HTML is, and name each by one class, id or tag. Tab indents, so press Escape first to leave the box."
       </p>
-      <TextBox text={edit @text} rewrites={@rewrites} is_invalid={@refusal is not none}/>
+      <TextBox field={edit @field} is_invalid={@refusal is not none}/>
       <div class="row">
         <button class="primary small">"Load"</button>
         if @set_aside is not none {
@@ -83,23 +82,22 @@ pub view OwnPage(is_open: Bool) {
   </div>
 }
 
-// A browser's Ctrl+Z would take an old edit back in whatever text the field has now, and so join
-// the two. Each rewrite gets a new field, which has no old edits, scrolled as the last one was.
-view TextBox(edit text: Text, rewrites: Int, is_invalid: Bool) {
+// A rewrite replaces the field, and the new one is scrolled as the old one was.
+view TextBox(edit field: FieldText, is_invalid: Bool) {
   var scroll = (0.0, 0.0)
 
-  fn keep_scroll(field: Element) {
-    frame = field.closest(".code-field") else panic("a code field scrolls in its frame")
+  fn keep_scroll(text_area: Element) {
+    frame = text_area.closest(".code-field") else panic("a code field scrolls in its frame")
     frame.scroll_to(@scroll.0, @scroll.1)
     frame.on_scroll(_ => @scroll = (frame.scroll_left, frame.scroll_top))
   }
 
   <code_view.CodeField
-    key={rewrites}
+    key={@field.rewrites}
     aria-label="The page as CSS"
     aria-invalid={is_invalid}
     language="css"
-    value={edit @text}
+    value={edit @field.text}
     on.mount={keep_scroll(element)}
   />
 }
