@@ -1,4 +1,4 @@
-// The note on what a load skipped. words/loading.stet tests which names are warned of.
+// Which names are warned of is tested in words/loading.stet.
 import test_tabs { css, open_tab }
 import ./steps { bar_page, bar_with, headline, load, note, paint_order }
 

@@ -11,5 +11,3 @@
 }
 
 p { font-size: 0.9rem; overflow-wrap: anywhere }
-.load-note p { max-height: 8rem; margin-top: 0.4rem; overflow-y: auto }
-.caution { color: light-dark(#8a5200, var(--seal)); font-weight: 700 }

@@ -2,6 +2,7 @@
 import icons { Icon }
 import ./choosing { PaintOrder, PairFields }
 import ./inspector { Inspector }
+import ./load_note { LoadNote }
 import ./own_page { OwnPage }
 import ./second_opinion { SecondOpinion }
 import ./sharing { CopyLink }
@@ -27,7 +28,9 @@ pub view Workbench() {
     </div>
     <div id="bench" class="bench" role="group" aria-label="Workbench" tabindex="-1">
       <div class="top">
-        <Toolbar is_box_open={edit @is_box_open}/><OwnPage is_open={@is_box_open}/>
+        <Toolbar is_box_open={edit @is_box_open}/>
+        <OwnPage is_open={@is_box_open}/>
+        <LoadNote note={state.note}/>
       </div>
       <div class="panel editing">
         <h3>"Elements " <small>"Drag one to move it"</small></h3>
