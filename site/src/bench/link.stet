@@ -1,5 +1,4 @@
-// A setup as the query of an address, so that it can be sent to someone.
-import router
+// A setup as the query of an address, and back.
 import ./state { Setup }
 import ../css/sheet
 import ../model/notation
@@ -22,16 +21,6 @@ pub fn ending_for(setup: Setup) -> Text {
 
 pub fn is_query(text: Str) -> Bool { text.starts_with("?page=") }
 
-pub fn is_in_address() -> Bool {
-  is_query(router.fragment()) or router.query("page") is not none
-}
-
-// It's none if the page's address has no link, or a damaged one.
-pub fn from_address() -> Setup? {
-  if is_query(router.fragment()) { return read_query(router.fragment()) }
-  read(try router.query("page"), try router.query("compare"))
-}
-
 // The reverse of `query_for`.
 pub fn read_query(query: Str) -> Setup? {
   (page, compare) = (try query.strip_prefix("?page=")).cut_text("&compare=")
@@ -39,7 +28,7 @@ pub fn read_query(query: Str) -> Setup? {
 }
 
 // These are the two parameters, decoded. It's none unless they name two elements of a page.
-fn read(page: Str, compare: Str) -> Setup? {
+pub fn read(page: Str, compare: Str) -> Setup? {
   document = try notation.read(page)
   (first_name, second_name) = compare.cut('.')
   (first, second) = (try Part.from_name(first_name), try Part.from_name(try second_name))

@@ -1,42 +1,9 @@
-// Copying a link to what's on the workbench, and arriving by one.
+// Copying a link to what's on the workbench. keeping.stet opens one.
 import browser
 import icons { Icon }
-import router
 import widgets/toasts
-import ./keeping
 import ./link
 import ./state
-
-// A link opens over what the tab had, so Undo brings that back.
-task arrive {
-  keeping.restore()
-  open_link()
-  await keeping.follow_changes()
-}
-
-// The address can change without loading the page again, as at a jump to a chapter, at Back, or at
-// a link that differs only after its `#`.
-task follow_address {
-  loop {
-    seen = copy router.url
-    await until router.url != seen
-    if link.is_query(router.fragment()) { open_link() }
-    keeping.catch_up()
-  }
-}
-
-fn open_link() {
-  if not link.is_in_address() { return }
-  if link.from_address() is some(setup) {
-    state.show(setup)
-  } else {
-    toasts.show(
-      "That link is damaged, so the workbench hasn’t changed.",
-      kind: :warning,
-      duration: 0s,
-    )
-  }
-}
 
 action copy_link() {
   skip if running

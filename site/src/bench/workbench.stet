@@ -2,6 +2,7 @@
 import icons { Icon }
 import ./choosing { PaintOrder, PairFields }
 import ./inspector { Inspector }
+import ./keeping  // Its tasks restore and save the workbench.
 import ./load_note { LoadNote }
 import ./own_page { OwnPage }
 import ./second_opinion { SecondOpinion }
