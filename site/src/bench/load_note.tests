@@ -1,4 +1,4 @@
-// Which names are warned of is tested in words/loading.stet.
+// Which names are warned of is tested in words/loading.tests.
 import test_tabs { css, open_tab }
 import ./steps { bar_page, bar_with, headline, load, note, paint_order }
 

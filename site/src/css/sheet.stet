@@ -1,21 +1,18 @@
 // A reader's page, read from nested CSS. Each rule is an element.
 import ./tokens { Refusal, Token, excerpt }
-import ./values { Setting }
+import ./values { Setting, Skipped }
 import ../model/document { Document, Node, max_elements }
 import ../model/part { Part, max_name_size }
 import ../model/style { Applied, Effect, Style }
 
 // `skipped` has each name once, in the text's order. `capped` has the elements whose z-index was.
-pub data Sheet { document: Document, skipped: List<Text>, capped: List<Part> }
-
-// This follows a skipped name that a `will-change` gave.
-pub const in_will_change = " (in will-change)"
+pub data Sheet { document: Document, skipped: List<Skipped>, capped: List<Part> }
 
 data Declaration { setting: Setting, is_important: Bool }
 data Rule { depth: u8, part: Part, declarations: List<Declaration> = [] }
 
 // What's been read so far. The first rule stands for the body.
-data Reader { rules: List<Rule> = [Rule { depth: 0, part: :body }], skipped: Set<Text> = Set() }
+data Reader { rules: List<Rule> = [Rule { depth: 0, part: :body }], skipped: Set<Skipped> = Set() }
 
 pub fn read(css: Str) -> Sheet {
   found = tokens.of(css)
@@ -46,7 +43,7 @@ fn end_of_item(found: [Token], start: Size) -> Size {
   if first.text == "}" { return start }
 
   // A custom property's value may hold braces.
-  holds_braces = is_custom(first) and found.get(start + 1)?.text == ":"
+  holds_braces = first.is_custom_property() and found.get(start + 1)?.text == ":"
   for at in start..found.size {
     Token { text, depth, .. } = found[at]
     is_stop = text == ";" or (text == "\{" and not holds_braces)
@@ -55,8 +52,6 @@ fn end_of_item(found: [Token], start: Size) -> Size {
 
   found.size
 }
-
-fn is_custom(property: Token) -> Bool { property.kind is :word(name) and name.starts_with("--") }
 
 fn stray(item: [Token], complaint: Str) -> Refusal {
   reason = if item[0].text == "@" {
@@ -108,18 +103,11 @@ fn Reader.declare(edit self, item: [Token]) {
 
   is_important = item[item.size - 2].text == "!" and item[item.size - 1].keyword() == "important"
   value = item[2..item.size - if is_important { 2 } else { 0 }]
-  if not is_custom(property) { check_syntax(property, value) }
+  if not property.is_custom_property() { check_syntax(property, value) }
 
-  setting = values.read(property, value) else {
-    _ = @skipped.add(
-      if is_custom(property) { property.text } else { property.keyword() else panic("it's a word") }
-    )
-    return
-  }
-
-  if setting is :effect(:will_change, _) {
-    for name in values.other_names(value) { _ = @skipped.add(name.lower_ascii() + in_will_change) }
-  }
+  meaning = values.read(property, value)
+  for name in meaning.skipped { _ = @skipped.add(name) }
+  setting = meaning.setting else return
 
   // The rule that's open at this depth is the latest one there.
   owner = @rules.find_last_where(rule => rule.depth == property.depth) else panic("it's in a rule")

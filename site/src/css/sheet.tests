@@ -59,7 +59,12 @@ test "what's skipped is listed once, and only a z-index that counts is said to b
   sheet = read(
     `.card { TOP: 0; --Ink: red; will-change: left, opacity; z-index: 99999999999; z-index: 1 } .glow { top: 1px; opacity: 1; z-index: -99999999999 }`
   )
-  expect sheet.skipped == ["top", "--Ink", "left (in will-change)"] and sheet.capped == [:glow]
+  expect sheet.skipped == [
+    Skipped { name: "top" },
+    Skipped { name: "--Ink" },
+    Skipped { name: "left", is_in_will_change: true },
+  ]
+  expect sheet.capped == [:glow]
 }
 
 test "a page's listing reads back as that page, with nothing skipped" (seed: u32) {

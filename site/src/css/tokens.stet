@@ -22,6 +22,8 @@ pub fn Token.keyword(self) -> Text? {
   if @kind is :word(name) { name.lower_ascii() } else { none }
 }
 
+pub fn Token.is_custom_property(self) -> Bool { @kind is :word(name) and name.starts_with("--") }
+
 pub fn Token.refusal(self, reason: Str) -> Refusal { Refusal { line: @line, reason } }
 
 // Every bracket in the result has its partner.

@@ -1,22 +1,45 @@
 // What one declaration means for stacking.
 import ./tokens { Token, excerpt, text_of }
+import ./will_change
 import ../model/style { Effect, Position, effect_named }
 import ../model/typed { Typed }
 
 // An effect's value is none if it doesn't seal.
 pub type Setting = position(Position) | z_index(Typed) | effect(Effect, Text?)
 
+// A name that the model leaves out, which is a property's own or one that a `will-change` gave.
+pub data Skipped { name: Text, is_in_will_change: Bool = false }
+
+// `setting` is none if the whole declaration is skipped.
+pub data Meaning { setting: Setting? = none, skipped: List<Skipped> = [] }
+
 // These take their value from the rest of the page, which isn't here.
 const wide_keywords: List<Text> = [
   "inherit", "initial", "unset", "revert", "revert-layer", "revert-rule",
 ]
 
-// It's none for a declaration that's skipped. `value` comes without its `!important`.
-pub fn read(property: Token, value: [Token]) -> Setting? {
-  name = try property.keyword()
+// `property` is a word, and `value` comes without its `!important`.
+pub fn read(property: Token, value: [Token]) -> Meaning {
+  name = property.keyword() else panic("a property is a word")
   effect = effect_named(name)
-  if effect is none and name is not "position" | "z-index" { return none }
+  if effect is none and name is not "position" | "z-index" {
+    return skipped_whole(if property.is_custom_property() { property.text } else { name })
+  }
 
+  check_is_spelled_out(name, property, value)
+  setting: Setting = match effect {
+    some(:will_change) => return read_will_change(value)
+    some(known) => :effect(known, sealing_value(known, property, value))
+    none if name == "position" => :position(read_position(property, value))
+    none => :z_index(read_z_index(property, value))
+  }
+
+  Meaning { setting }
+}
+
+fn skipped_whole(name: Str) -> Meaning { Meaning { skipped: [Skipped { name }] } }
+
+fn check_is_spelled_out(name: Str, property: Token, value: [Token]) {
   if value.any(token => token.kind is :call(function) and function.lower_ascii() == "var") {
     fail property.refusal("This {name} uses var(). Write the value that it stands for.")
   }
@@ -26,33 +49,27 @@ pub fn read(property: Token, value: [Token]) -> Setting? {
       fail property.refusal("This {name} uses “{word}”. Write the value that it stands for.")
     }
   }
-
-  if effect == :will_change and not is_name_list(value) { return none }
-  if effect is some(known) { return :effect(known, sealing_value(known, property, value)) }
-  if name == "position" {
-    return :position(
-      Position.from_name(keyword(value))
-        else fail not_one_of("static, relative, absolute, fixed or sticky", property, value)
-    )
-  }
-
-  :z_index(
-    typed.read(if keyword(value) == "auto" { "auto" } else { text_of(value) })
-      else fail not_one_of("auto or a whole number", property, value)
-  )
 }
 
-// What a `will-change` names besides `auto` and the effects.
-pub fn other_names(value: [Token]) -> List<Text> {
-  names_in(value).filter(name => not is_effect(name) and name.lower_ascii() != "auto")
+fn read_will_change(value: [Token]) -> Meaning {
+  names = will_change.read(value) else return skipped_whole("will-change")
+  Meaning {
+    setting: :effect(:will_change, names.sealing_value()),
+    skipped: names.others.map(name => Skipped { name, is_in_will_change: true }),
+  }
+}
+
+fn read_position(property: Token, value: [Token]) -> Position {
+  Position.from_name(keyword(value))
+    else fail not_one_of("static, relative, absolute, fixed or sticky", property, value)
+}
+
+fn read_z_index(property: Token, value: [Token]) -> Typed {
+  typed.read(if keyword(value) == "auto" { "auto" } else { text_of(value) })
+    else fail not_one_of("auto or a whole number", property, value)
 }
 
 fn sealing_value(effect: Effect, property: Token, value: [Token]) -> Text? {
-  if effect == :will_change {
-    names = names_in(value).filter(name => is_effect(name))
-    return if names.is_empty() { none } else { names.join(", ") }
-  }
-
   seals = match (effect, keyword(value)) {
     (:opacity, _) =>
       is_below_one(text_of(value)) else fail not_one_of("a number or a percentage", property, value)
@@ -97,24 +114,3 @@ fn unsigned(text: Str) -> Str { text.strip_prefix("-") else text.trim_prefix("+"
 fn is_digits(text: Str) -> Bool {
   not text.is_empty() and text.bytes.all(byte => byte.is_digit())
 }
-
-// A browser drops a `will-change` that's anything else.
-fn is_name_list(value: [Token]) -> Bool {
-  if keyword(value) == "auto" { return true }
-  value.size % 2 == 1 and every at, token in value {
-    if at % 2 == 0 { is_listable(token) } else { token.text == "," }
-  }
-}
-
-// A word that begins as a number does, or is only a hyphen, isn't a name.
-fn is_listable(token: Token) -> Bool {
-  token.keyword() is some(word)
-    and word is not "auto" | "none" | "all" | "default" | "will-change"
-    and token.text.trim_prefix("-").get(0) is not none | some('0'..='9')
-}
-
-fn names_in(list: [Token]) -> List<Text> {
-  list.filter_map(token => if token.kind is :word(name) { some(name) } else { none })
-}
-
-fn is_effect(name: Str) -> Bool { effect_named(name) is not none }

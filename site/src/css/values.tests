@@ -1,7 +1,7 @@
 // What a declaration comes to, in a word.
 fn meaning(declaration: Str) -> Text {
   found = tokens.of(declaration)
-  setting = read(found[0], found[2..]) catch _ { return "refused" }
+  setting = (read(found[0], found[2..]).setting) catch _ { return "refused" }
   match setting {
     none => "skipped"
     some(:position(position)) => position.name
@@ -65,6 +65,3 @@ test "each effect's usual value seals, and none takes var() or inherit" {
     expect meaning("{effect.property}: inherit") == "refused"
   }
 }
-
-expect other_names(tokens.of("top, opacity, contain")) == ["top", "contain"]
-expect other_names(tokens.of("AUTO")).is_empty()

@@ -95,11 +95,15 @@ pub fn Part.from_selector(text: Str) -> Part? {
   shop_parts.first_where(part => part.selector() == selector) else :own(Selector { text: selector })
 }
 
-// A browser drops a rule whose name begins as a number does.
 fn is_name(text: Str) -> Bool {
   text.size <= max_name_size
     and text.bytes.all(byte => byte is 'a'..='z' | 'A'..='Z' | '0'..='9' | '-' | '_')
-    and text.trim_prefix("-").get(0) is not none | some('0'..='9')
+    and begins_as_a_name(text)
+}
+
+// To a browser, a word that begins as a number does, or is only a hyphen, isn't a name.
+pub fn begins_as_a_name(word: Str) -> Bool {
+  word.trim_prefix("-").get(0) is not none | some('0'..='9')
 }
 
 // A word for it that can go in a link or an attribute.
