@@ -1,22 +1,15 @@
 // Changes that put one element on top of another. They're found by trying them.
-import ./boxes
+import ./attempt { Fix, attempt, lifts, owns_up, warns }
 import ./changes { can_make, precedes }
 import ./document { Change, Document, Node }
 import ./likeness
 import ./paint { covers }
 import ./paint_proofs
 import ./part { Part }
-import ./placement
 import ./style { Effect, Position, ZIndex }
 import ./verdict
 
 part fixes_proofs
-
-pub data Covering { upper: Part, lower: Part }
-
-// `side_effects` has the other overlapping pairs that trade places, as they'd be afterward.
-// `displaced` has the elements that it may move on a real page.
-pub data Fix { change: Change, side_effects: List<Covering>, displaced: List<Part> }
 
 // The raise, where there is one, and then the single changes.
 pub fn to_lift(document: Document, chosen: Part, other: Part) -> List<Fix> {
@@ -87,10 +80,6 @@ fn raise_for(document: Document, chosen: Part, other: Part) -> Fix? {
   attempt(document, :raise(loser.part, try ZIndex.of(bid + 1)), chosen, other)
 }
 
-spec fn lifts(document: Document, change: Change, chosen: Part, other: Part) -> Bool {
-  document.after(change) is some(changed) and covers(changed, chosen, other)
-}
-
 spec fn misses_none(document: Document, fixes: [Fix], chosen: Part, other: Part) -> Bool {
   every change: Change {
     if change is not :raise(..) and lifts(document, change, chosen, other) {
@@ -142,25 +131,6 @@ spec fn kind_of(change: Change) -> Kind {
   }
 }
 
-// The fix lists every other overlapping pair that it turns over, and no pair besides.
-spec fn owns_up(document: Document, fix: Fix, chosen: Part, other: Part) -> Bool {
-  document.after(fix.change) is some(changed) and every swap: Covering {
-    fix.side_effects.has(swap)
-      == (turns_over(document, changed, swap) and (swap.upper, swap.lower) != (chosen, other))
-  }
-}
-
-spec fn warns(document: Document, fix: Fix) -> Bool {
-  document.after(fix.change) is some(changed)
-    and placement.are_displaced(document, fix.change, changed, fix.displaced)
-}
-
-spec fn turns_over(before: Document, after: Document, swap: Covering) -> Bool {
-  boxes.overlap(before, swap.upper, swap.lower) is not none
-    and covers(before, swap.lower, swap.upper)
-    and covers(after, swap.upper, swap.lower)
-}
-
 fn all_that_work(document: Document, chosen: Part, other: Part) -> List<Fix> {
   claim every fix in result { fix.change is not :raise(..) }
   claim every fix in result { lifts(document, fix.change, chosen, other) }
@@ -184,19 +154,6 @@ fn all_that_work(document: Document, chosen: Part, other: Part) -> List<Fix> {
   }
 
   working
-}
-
-fn attempt(document: Document, change: Change, chosen: Part, other: Part) -> Fix? {
-  claim (result is not none) == lifts(document, change, chosen, other)
-  claim if result is some(fix) {
-    fix.change == change and owns_up(document, fix, chosen, other) and warns(document, fix)
-  }
-
-  changed = try document.after(change)
-  if not covers(changed, chosen, other) { return none }
-  side_effects =
-    swaps(document, changed).filter(swap => swap != Covering { upper: chosen, lower: other })
-  Fix { change, side_effects, displaced: placement.displaced(document, change, changed) }
 }
 
 fn first_of_each_kind(fixes: [Fix]) -> List<Fix> {
@@ -234,33 +191,6 @@ fn are_alike(a: Change, b: Change) -> Bool {
     (:set_effect(_, _, true), :set_effect(_, _, true)) => true
     else => a == b
   }
-}
-
-fn swaps(before: Document, after: Document) -> List<Covering> {
-  proved require every part: Part { (before.find(part) is none) == (after.find(part) is none) }
-  claim every swap: Covering { result.has(swap) == turns_over(before, after, swap) }
-
-  parts = before.parts()
-  (was, now) = (paint.places(before, parts), paint.places(after, parts))
-  is_plain = not boxes.is_shop(before)
-  var found = List<Covering>()
-  for high, upper in parts {
-    invariant every swap: Covering {
-      found.has(swap) == (turns_over(before, after, swap) and is_passed(before, swap, high, 0))
-    }
-
-    for low, lower in parts {
-      invariant every swap: Covering {
-        found.has(swap) == (turns_over(before, after, swap) and is_passed(before, swap, high, low))
-      }
-
-      rises = was[high] < was[low] and now[high] > now[low]
-      counts = rises and (is_plain or boxes.overlap(before, upper, lower) is not none)
-      if counts { found.push(Covering { upper, lower }) }
-    }
-  }
-
-  found
 }
 
 // Only the two elements and their ancestors have any say. The plainer changes come first, and win

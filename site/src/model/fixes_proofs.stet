@@ -103,10 +103,3 @@ proof fn stand_ins_look_alike(
     every b: Part { precedes(one, a, b) == precedes(two, a, b) }
   }
 }
-
-// Whether `swaps` has tried the pair by the time that it comes to these two indexes.
-spec fn is_passed(document: Document, swap: Covering, high: Int, low: Int) -> Bool {
-  document.find(swap.upper) is some(upper)
-    and document.find(swap.lower) is some(lower)
-    and (upper < high or (upper == high and lower < low))
-}

@@ -1,8 +1,8 @@
 // Fixes in English. Code is marked with backticks.
 import ./explain { name, series }
 import ../model/document { Change }
-import ../model/fixes { Covering }
 import ../model/part { Part }
+import ../model/side_effects { Covering }
 
 pub fn instruction(change: Change) -> Text {
   match change {
