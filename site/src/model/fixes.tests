@@ -2,6 +2,7 @@ import ./part { shop_parts }
 import ./notation { literal }
 import ./samples { ShopPart, own_sample, sample, small_sample }
 import ./side_effects { Covering }
+import ./style { Effect, Position }
 
 const sealed_header = literal("0.body 1.header.opacity 2.menu.absolute.z9999 1.banner.relative.z1")
 

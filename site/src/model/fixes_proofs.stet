@@ -10,14 +10,6 @@ spec fn stand_in(document: Document, change: Change) -> Change {
   }
 }
 
-spec fn number_of(node: Node) -> Int { node.style.z_index else 0 }
-
-spec fn is_near(node: Node, number: Int) -> Bool { -1 <= number - number_of(node) <= 1 }
-
-spec fn is_telling(document: Document, number: Int) -> Bool {
-  any node in document.nodes { is_near(node, number) }
-}
-
 // Going toward zero, it stops short of the first number that the page uses.
 spec fn nearest_telling(document: Document, number: ZIndex) -> ZIndex {
   decreases Int(number).abs()
@@ -33,17 +25,6 @@ spec fn nearest_telling(document: Document, number: ZIndex) -> ZIndex {
 
   if is_telling(document, number) { return number }
   nearest_telling(document, if number > 0 { number - 1 } else { number + 1 })
-}
-
-spec fn is_candidate(document: Document, change: Change, chosen: Part, other: Part) -> Bool {
-  can_make(document, change)
-    and likeness.has_a_say(document, (chosen, other), change.part())
-    and match change {
-      :set_z_index(_, some(number)) => is_telling(document, number)
-      :set_effect(_, effect, true) => effect == :isolation
-      :raise(..) => false
-      else => true
-    }
 }
 
 proof fn stand_ins_work(document: Document, change: Change, chosen: Part, other: Part) {
