@@ -35,11 +35,11 @@ pub view Suggestions(document: Document, pair: (Part, Part)) {
               <Prose text={advice.instruction(fix.change)} parts={document.parts()}/>
             </span>
             if not is_folded {
-              <small class.clean={fix.side_effects.is_empty() and fix.displaced.is_empty()}>
+              <small class.clean={fix.side_effects.is_empty() and fix.warned_of.is_empty()}>
                 {advice.side_effects(fix.side_effects)}
               </small>
             }
-            if advice.warning(fix.displaced) is some(warning) {
+            if advice.warning(fix.warned_of) is some(warning) {
               <small class="caution">{warning}</small>
             }
           </button>

@@ -125,7 +125,7 @@ test "each fix is drawn with its warning, and looks harmless only if it has noth
     show_every_fix(tab)
     shown = tab.texts(css(".suggestions li > button"))
     expect shown.map(text => text.cut_text(" On a real page").1.map(rest => "On a real page{rest}"))
-      == fixes.to_lift(document, pair.0, pair.1).map(fix => advice.warning(fix.displaced))
+      == fixes.to_lift(document, pair.0, pair.1).map(fix => advice.warning(fix.warned_of))
     expect tab.texts(css(".suggestions li:has(.clean)"))
       == shown.filter(text => text.ends_with("No other overlap changes."))
   }

@@ -6,8 +6,8 @@ import ./placement
 import ./side_effects { Covering, swaps, turns_over }
 
 // `side_effects` has the other overlapping pairs that trade places, as they'd be afterward.
-// `displaced` has the elements that it may move on a real page.
-pub data Fix { change: Change, side_effects: List<Covering>, displaced: List<Part> }
+// `warned_of` has the elements that it may move on a real page.
+pub data Fix { change: Change, side_effects: List<Covering>, warned_of: List<Part> }
 
 // It's none unless the change can be made, and puts `chosen` on top of `other`.
 pub fn attempt(document: Document, change: Change, chosen: Part, other: Part) -> Fix? {
@@ -20,7 +20,7 @@ pub fn attempt(document: Document, change: Change, chosen: Part, other: Part) ->
   if not covers(changed, chosen, other) { return none }
   side_effects =
     swaps(document, changed).filter(swap => swap != Covering { upper: chosen, lower: other })
-  Fix { change, side_effects, displaced: placement.displaced(document, change, changed) }
+  Fix { change, side_effects, warned_of: placement.warned_of(document, change, changed) }
 }
 
 // The rest is what has to be true of a fix. None of it runs.
@@ -39,5 +39,5 @@ pub spec fn owns_up(document: Document, fix: Fix, chosen: Part, other: Part) -> 
 
 pub spec fn warns(document: Document, fix: Fix) -> Bool {
   document.after(fix.change) is some(changed)
-    and placement.are_displaced(document, fix.change, changed, fix.displaced)
+    and placement.are_warned_of(document, fix.change, changed, fix.warned_of)
 }

@@ -26,12 +26,12 @@ test "a fix says which other overlapping pairs it swaps, and one that upsets oth
     Fix {
       change: :set_z_index(:menu, 3),
       side_effects: [Covering { upper: :menu, lower: :chat }],
-      displaced: [],
+      warned_of: [],
     },
     Fix {
       change: :set_z_index(:banner, none),
       side_effects: [Covering { upper: :tooltip, lower: :banner }],
-      displaced: [],
+      warned_of: [],
     },
   ]
   expect to_lift(document, :menu, :banner)[2..]

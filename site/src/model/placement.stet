@@ -1,13 +1,17 @@
 // Which boxes a change may move on a real page. In the model, each keeps its spot.
+//
+// The warning's rule has two parts. A change that moves an element, or gives it another way of
+// being placed, names that element alone. Any other change names each element that gets a new
+// anchor or loses a shift, such as a `translate`.
 import ./changes { holds, parent_of, precedes }
 import ./document { Change, Document }
 import ./part { Part }
 import ./style { Applied, Effect, Position, Style }
 
 // The elements to warn of, where `after` is `before` with the change made.
-pub fn displaced(before: Document, change: Change, after: Document) -> List<Part> {
+pub fn warned_of(before: Document, change: Change, after: Document) -> List<Part> {
   proved require before.after(change) == after
-  claim are_displaced(before, change, after, result)
+  claim are_warned_of(before, change, after, result)
 
   // A reader who isn't warned finds every box in its old parent, and placed as it was.
   claim if result.is_empty() {
@@ -21,7 +25,7 @@ pub fn displaced(before: Document, change: Change, after: Document) -> List<Part
   // No box is shifted, turned or resized without being named.
   claim every part: Part { result.has(part) or keeps_its_shifts(before, after, part) }
 
-  is_uprooted = match change {
+  is_moved_or_repositioned = match change {
     :move(..) => true
     :set_position(part, position) =>
       before.style_of(part) is some(style) and not are_placed_alike(style.position, position)
@@ -30,12 +34,16 @@ pub fn displaced(before: Document, change: Change, after: Document) -> List<Part
     else => false
   }
 
-  prove is_uprooted == (change is :move(..) or not keeps_its_scheme(before, after, change.part()))
-  if is_uprooted { [change.part()] } else { unsettled(before, change, after) }
+  prove is_moved_or_repositioned
+    == (change is :move(..) or not keeps_its_scheme(before, after, change.part()))
+  if is_moved_or_repositioned {
+    [change.part()]
+  } else {
+    with_new_anchor_or_lost_shift(before, change, after)
+  }
 }
 
-// The elements that get another anchor, or lose a shift.
-fn unsettled(before: Document, change: Change, after: Document) -> List<Part> {
+fn with_new_anchor_or_lost_shift(before: Document, change: Change, after: Document) -> List<Part> {
   proved require every part: Part { (before.find(part) is none) == (after.find(part) is none) }
   claim every part: Part {
     result.has(part)
@@ -106,7 +114,7 @@ fn nearest_anchor(document: Document, at: Size, position: Position) -> Size {
 // The rest is the rule, said of the elements by name. None of it runs.
 
 // `parts` has just the elements that the rule names, once each and in document order.
-pub spec fn are_displaced(
+pub spec fn are_warned_of(
   before: Document,
   change: Change,
   after: Document,

@@ -4,7 +4,7 @@ import ./style { Applied, Effect }
 
 fn named(page: Str, change: Change) -> List<Part> {
   before = literal(page)
-  displaced(before, change, before.after(change) else panic("the change can be made"))
+  warned_of(before, change, before.after(change) else panic("the change can be made"))
 }
 
 test "a move names the element alone, even if it keeps its parent" {
@@ -83,6 +83,6 @@ test "will-change anchors only if an effect that it names would" {
     before = Document.of(nodes) else panic("it's a tree")
     removal = Change.set_effect(:header, :will_change, false)
     after = before.after(removal) else panic("the change can be made")
-    expect displaced(before, removal, after) == if anchors { [Part.menu] } else { [] }
+    expect warned_of(before, removal, after) == if anchors { [Part.menu] } else { [] }
   }
 }

@@ -29,11 +29,11 @@ pub fn side_effects(swaps: [Covering]) -> Text {
   "Also puts {clauses.join("; ")}."
 }
 
-pub fn warning(displaced: [Part]) -> Text? {
-  claim (result is none) == displaced.is_empty()
+pub fn warning(warned_of: [Part]) -> Text? {
+  claim (result is none) == warned_of.is_empty()
 
-  if displaced.is_empty() { return none }
-  "On a real page, this may move {series(displaced.map(part => part.selector()))}."
+  if warned_of.is_empty() { return none }
+  "On a real page, this may move {series(warned_of.map(part => part.selector()))}."
 }
 
 test "each kind of change reads as something to do" {
