@@ -1,4 +1,3 @@
-// The notice under the picture, which says where the page's boxes lie.
 import test_tabs { BrowserTab, css, open_tab }
 import ./steps { compare, headline, load, row, rows, said_of, send_to_a_friend, visit }
 import ../model/document { Document }

@@ -1,5 +1,6 @@
 // The whole mock page, with everything open to change.
 import icons { Icon }
+import ./boxes_notice { BoxesNotice }
 import ./choosing { PaintOrder, PairFields }
 import ./inspector { Inspector }
 import ./keeping  // Its tasks restore and save the workbench.
@@ -11,7 +12,6 @@ import ./state
 import ./suggestions { Suggestions }
 import ../model/boxes
 import ../model/notation
-import ../model/part { shop_parts }
 import ../stage/stage { Stage }
 import ../ui/elements { Elements }
 import ../ui/explanation { Explanation }
@@ -19,6 +19,10 @@ import ../ui/explanation { Explanation }
 pub view Workbench() {
   var tilt = 100
   var is_box_open = false
+
+  // A phone keeps the picture in sight over the controls, which leaves them room only while it's
+  // the size of the shop's. More layers may make it taller.
+  live is_tall = boxes.has_more_than_the_shop(state.document)
 
   <section id="workbench" class="chapter">
     <div class="column">
@@ -46,22 +50,14 @@ pub view Workbench() {
           <Inspector part={state.selected} style={style}/>
         }
       </div>
-      <div class="panel viewing" class.tall={state.document.nodes.size > shop_parts.size}>
+      <div class="panel viewing" class.tall={@is_tall}>
         <Stage
           document={state.document}
           pair={state.pair}
           tilt={edit @tilt}
           on.pick={state.pick(value)}
         />
-        if not boxes.is_shop(state.document) {
-          <small class="muted">
-            "Your CSS doesn’t say where its boxes lie, so here they’re plain, and all overlap each other."
-          </small>
-        } else if state.document.nodes.size < shop_parts.size {
-          <small class="muted">
-            "These names are all the shop's, so the boxes take the shop's spots, and only overlaps there count. Rename one to make them all overlap."
-          </small>
-        }
+        <BoxesNotice scene={boxes.scene(state.document)}/>
       </div>
       <div class="panel comparing">
         <h3>"Compare " <small>"Or click any two layers"</small></h3>

@@ -1,5 +1,4 @@
 import ./notation { literal }
-import ./part { page_area }
 import ./samples { own_sample }
 
 test "the shop's elements keep their spots, until there's another name among them" {

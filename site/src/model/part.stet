@@ -1,38 +1,5 @@
 // The elements that a mock page can have, which are the shop's and any that a reader names.
 
-pub data Area { left: Int, top: Int, width: Int, height: Int }
-
-spec fn Area.has(self, x: Int, y: Int) -> Bool {
-  @left <= x < @left + @width and @top <= y < @top + @height
-}
-
-pub fn Area.overlap(self, other: Area) -> Area? {
-  // It's the points that are in both, and it's none if there aren't any.
-  claim every x: Int {
-    every y: Int {
-      (result is some(both) and both.has(x, y)) == (@has(x, y) and other.has(x, y))
-    }
-  }
-
-  claim if result is some(both) { both.has(both.left, both.top) }
-
-  (left, top) = (max(@left, other.left), max(@top, other.top))
-  right = min(@left + @width, other.left + other.width)
-  bottom = min(@top + @height, other.top + other.height)
-  if right <= left or bottom <= top { return none }
-  Area { left, top, width: right - left, height: bottom - top }
-}
-
-// The smallest area that holds both.
-pub fn Area.joined(self, other: Area) -> Area {
-  (left, top) = (min(@left, other.left), min(@top, other.top))
-  right = max(@left + @width, other.left + other.width)
-  bottom = max(@top + @height, other.top + other.height)
-  Area { left, top, width: right - left, height: bottom - top }
-}
-
-pub const page_area = Area { left: 0, top: 0, width: 480, height: 340 }
-
 pub const max_name_size = 40
 
 // It's never one of the shop's, so two parts are equal just when their selectors are.
@@ -69,22 +36,6 @@ pub table Part.selector(self) -> Text {
   :tooltip       => ".tooltip"
   :chat          => ".chat"
   :own(selector) => selector.text
-}
-
-// Where its box lies in the shop.
-pub table Part.spot(self) -> Area? {
-  :body    => page_area
-  :header  => Area { left: 0, top: 0, width: 480, height: 48 }
-  :nav     => Area { left: 176, top: 9, width: 292, height: 30 }
-  :menu    => Area { left: 244, top: 42, width: 132, height: 172 }
-  :main    => Area { left: 12, top: 60, width: 456, height: 268 }
-  :banner  => Area { left: 24, top: 76, width: 432, height: 92 }
-  :sticker => Area { left: 338, top: 86, width: 72, height: 72 }
-  :card    => Area { left: 36, top: 200, width: 180, height: 116 }
-  :glow    => Area { left: 166, top: 178, width: 104, height: 104 }
-  :tooltip => Area { left: 52, top: 146, width: 148, height: 62 }
-  :chat    => Area { left: 322, top: 184, width: 146, height: 144 }
-  :own(_)  => none
 }
 
 // It's none unless the text is one class, id or tag. Only a tag's letter case doesn't matter.

@@ -16,7 +16,7 @@ pub fn swaps(before: Document, after: Document) -> List<Covering> {
 
   // `boxes.overlap` would say so too, but it places a plain box by going through the whole page.
   // That's too slow to do for each pair of each change that's tried.
-  all_overlap = not boxes.is_shop(before)
+  all_overlap = boxes.are_plain(before)
   var found = List<Covering>()
   for high, upper in parts {
     invariant every swap: Covering {

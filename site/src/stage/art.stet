@@ -1,5 +1,6 @@
 // What each element of the mock page looks like. The shop sells soda.
-import ../model/part { Area, Part }
+import ../model/boxes { Area }
+import ../model/part { Part }
 
 pub view PlainBox(part: Part, area: Area) {
   <g class="art part-{part.name()}" transform="translate({area.left} {area.top})">
@@ -9,7 +10,7 @@ pub view PlainBox(part: Part, area: Area) {
 }
 
 fn spot(part: Part) -> Area {
-  part.spot() else panic("only the shop's elements have pictures")
+  boxes.shop_spot(part) else panic("only the shop's elements have pictures")
 }
 
 pub view Art(part: Part) {

@@ -1,8 +1,8 @@
 // A mock page before it's painted. It's only outlines, so that it can't give an answer away.
 import ./camera { Camera, picture_height, picture_width }
-import ../model/boxes
+import ../model/boxes { Area }
 import ../model/document { Document }
-import ../model/part { Area, Part }
+import ../model/part { Part }
 
 pub view Blueprint(document: Document, pair: (Part, Part)) {
   <div class="blueprint stage">

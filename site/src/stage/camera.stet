@@ -1,5 +1,5 @@
 // Where a point of the mock page lands in the picture, as the page swings round and lies back.
-import ../model/part { Area, page_area }
+import ../model/boxes { Area, page_area }
 
 pub const picture_width = 640.0
 pub const picture_height = 480.0

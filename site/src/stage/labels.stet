@@ -2,7 +2,8 @@
 import ./camera { picture_width }
 import ./pose { Pose }
 import ./stack { Layer, Stack }
-import ../model/part { Part, page_area }
+import ../model/boxes { page_area }
+import ../model/part { Part }
 import ../ui/prose { hue }
 
 const full_gutter = 462.0

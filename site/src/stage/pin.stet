@@ -1,6 +1,7 @@
 // A pin through the two elements that are being compared, at a spot where they overlap.
 import ./pose { Pose }
-import ../model/part { Area, Part }
+import ../model/boxes { Area }
+import ../model/part { Part }
 
 pub view Pin(pair: (Part, Part), overlap: Area?, pose: Pose) {
   area = overlap else return

@@ -1,9 +1,9 @@
 // The paint order, laid out as floating layers and the sealed groups round them.
 import ./camera { max_reach }
-import ../model/boxes
+import ../model/boxes { Area }
 import ../model/document { Document }
 import ../model/paint
-import ../model/part { Area, Part }
+import ../model/part { Part }
 import ../words/explain
 
 // The least step leaves room for a label.

@@ -6,9 +6,9 @@ import ./labels { Labels }
 import ./pin { Pin }
 import ./pose { Pose }
 import ./stack { Stack }
-import ../model/boxes
+import ../model/boxes { page_area }
 import ../model/document { Document }
-import ../model/part { Part, page_area }
+import ../model/part { Part }
 import ../ui/prose { hue }
 
 // A pointer that wanders less than this many pixels is clicking, and not dragging.
@@ -20,8 +20,9 @@ data Press { x: F64, y: F64, tilt: Int, part: Part?, is_drag: Bool = false }
 // `pair` is the two elements that are being compared, and `tilt` is a percentage.
 pub view Stage(document: Document, pair: (Part, Part), edit tilt: Int, on.pick: Part) {
   live layout = stack.of(document)
-  live is_shop = boxes.is_shop(document)
-  live goal = pose.at_rest(@layout, @tilt, if @is_shop { 1.0 } else { labels.zoom_to_fit(@layout) })
+  live are_boxes_plain = boxes.are_plain(document)
+  live goal =
+    pose.at_rest(@layout, @tilt, if @are_boxes_plain { labels.zoom_to_fit(@layout) } else { 1.0 })
   var shown = @goal
   var press: Press? = none
 
@@ -73,7 +74,12 @@ pub view Stage(document: Document, pair: (Part, Part), edit tilt: Int, on.pick: 
       on.pointerup={let_go()}
       on.pointercancel={@press = none}
     >
-      <Layers layout={@layout} is_shop={@is_shop} shown={@shown} on.touch={@touched = value}/>
+      <Layers
+        layout={@layout}
+        are_boxes_plain={@are_boxes_plain}
+        shown={@shown}
+        on.touch={@touched = value}
+      />
       <Pin pair={pair} overlap={boxes.overlap(document, pair.0, pair.1)} pose={@shown}/>
       <Labels stack={@layout} pair={pair} pose={@shown} on.touch={@touched = value}/>
     </svg>
@@ -85,7 +91,7 @@ pub view Stage(document: Document, pair: (Part, Part), edit tilt: Int, on.pick: 
   </div>
 }
 
-view Layers(layout: Stack, is_shop: Bool, shown: Pose, on.touch: Part) {
+view Layers(layout: Stack, are_boxes_plain: Bool, shown: Pose, on.touch: Part) {
   for layer in layout.layers {
     transform = shown.camera().transform(shown.height(layer.part))
     <g
@@ -98,10 +104,10 @@ view Layers(layout: Stack, is_shop: Bool, shown: Pose, on.touch: Part) {
       }
       <g transform={transform} on.pointerdown={on.touch(layer.part)}>
         <rect class="sheet" width={page_area.width} height={page_area.height} rx="8"/>
-        if is_shop or layer.part == :body {
-          <Art part={layer.part}/>
-        } else {
+        if are_boxes_plain and layer.part != :body {
           <PlainBox part={layer.part} area={layer.area}/>
+        } else {
+          <Art part={layer.part}/>
         }
       </g>
       for group in layout.groups.reversed() if group.top == layer.part {
