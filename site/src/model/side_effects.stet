@@ -14,8 +14,8 @@ pub fn swaps(before: Document, after: Document) -> List<Covering> {
   parts = before.parts()
   (was, now) = (paint.places(before, parts), paint.places(after, parts))
 
-  // `boxes.overlap` would say so too, but it places a plain box by going through the whole page.
-  // That's too slow to do for each pair of each change that's tried.
+  // This is only for speed. `boxes.overlap` would say so too, but it goes through the whole page to
+  // place each plain box, and a change to the largest pages would take half as long again.
   all_overlap = boxes.are_plain(before)
   var found = List<Covering>()
   for high, upper in parts {
