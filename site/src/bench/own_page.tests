@@ -9,6 +9,33 @@ with test_tabs
 const reasons = css("#workbench .reasons")
 const alert = css(".own-page [role=alert]")
 
+test "README.md's example runs as it's shown" {
+  tab = open_tab("/")
+  tab.click("Skip to the workbench")
+  load(
+    tab,
+    [
+      `.bar {`,
+      `  opacity: .9;`,
+      `  .drop { position: absolute; z-index: 9999 }`,
+      `}`,
+      `.promo { position: relative; z-index: 1 }`,
+    ].join("\n"),
+  )
+  expect headline(tab) == ".promo covers .drop."
+  expect tab.texts(reasons) == [
+    ".drop is sealed inside .bar by opacity: .9, so its 9999 counts for nothing out here. On the page, .promo at 1 beats .bar at auto (0).",
+  ]
+  expect tab.texts(first_fix) == [
+    "Set position: relative and z-index: 2 on .bar Also puts .bar over .promo. On a real page, this may move .drop.",
+  ]
+
+  tab.click(first_fix)
+  expect headline(tab) == ".drop covers .promo." and tab.value(text_box).contains("z-index: 2;")
+  tab.click("Undo")
+  expect headline(tab) == ".promo covers .drop."
+}
+
 test "a reader's page is explained and fixed in their names, and two Undos bring back the shop" {
   tab = open_tab("/")
   load(
