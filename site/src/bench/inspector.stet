@@ -53,9 +53,10 @@ view ZIndexField(part: Part, style: Style) {
   var has_focus = false
 
   task follow {
-    restart on @shown
-
-    if @field.text != @shown { @field.rewrite(@shown) }
+    loop {
+      await until @shown != @field.text
+      @field.rewrite(@shown)
+    }
   }
 
   fn enter(text: Str) {
@@ -71,7 +72,7 @@ view ZIndexField(part: Part, style: Style) {
       placeholder="auto"
       autocomplete="off"
       aria-invalid={@is_invalid}
-      value={@field.text}
+      value={@shown}
       on.input={enter(value)}
       on.focus={@has_focus = true}
       on.blur={
