@@ -17,8 +17,11 @@ async function enter(find, text) {
   real.style.cssText = "position: absolute; z-index: 1";
   real.style.zIndex = text;
 
+  // A rewrite replaces the field.
+  const shown = await find(".inspector .fields input");
+
   // A computed style's text would round the number.
-  return [field.value, String(real.computedStyleMap().get("z-index").value)];
+  return [shown.value, String(real.computedStyleMap().get("z-index").value)];
 }
 
 const sizes = [2n ** 31n - 1n, 2n ** 31n, 2n ** 31n + 1n, 2n ** 32n, 2n ** 64n, "9".repeat(100_000)];
