@@ -46,10 +46,11 @@ Click it, and the verdict becomes ".drop covers .promo." The box now holds the f
 These are proved of the model, for every page. The words in italics are defined under [How it works](#how-it-works).
 
 - **The paint order** lists every element once, and the picture is given its layers in that order. Nothing from outside a *sealed* group lands between its members, and against an outsider a member does exactly as well as its group. Of two elements that compete directly, the higher *level* wins, and a tie goes to the later one in the HTML.
-- **Any two elements get a verdict** that agrees with the paint order. It names the two elements or ancestors that settled it, with a reason that's true of them, and the two lines of ancestors part just there. A load picks its pair as described below, and that pair gets a verdict.
+- **Any two elements get a verdict** that agrees with the paint order. It names the two elements or ancestors that settled it, with a reason that's true of them, and the two lines of ancestors run together as far as those. A load picks its pair as described below, and that pair gets a verdict.
 - **A change does just what it names.** A move takes the element's children along, and lands before the sibling that's named, or else last. A change is refused only if it would change the body, put an element inside itself, or name a missing element or a sibling in another parent.
 - **Every suggested fix works,** because each is tried in the model first. If any single change would reverse a comparison, exactly one of its *kind* is suggested for that element.
-- **The *raise*, the *side effects*, the *warning* and the *cap*** follow their rules exactly. A fix with no warning leaves every element its parent and its *anchor*, and changes no position but between `static` and `relative`.
+- **The *raise*, and each fix's *side effects* and *warning*,** are worked out exactly by their rules, though showing them is only tested. A fix with no warning leaves every element its parent and its *anchor*, and changes no position but between `static` and `relative`.
+- **A whole number of any length** is read as itself, or as the *cap* that it's past.
 - **Working out** an order, a verdict, a change or the fixes always ends without a panic, if the stack and memory don't run out.
 
 The proofs take as given what seals an element, what level a style has, which effects a `will-change` names, which names are the shop's and where its boxes lie. They also take as given that the warning's rule is right, and that the usual values shift nothing. No test measures what really moves in a browser.
